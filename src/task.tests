@@ -1,0 +1,18 @@
+test "a task is set aside once its last attempt has ended" {
+  var task = Task(4096, 5, 0)
+  for _ in 0..3 {
+    expect task.status(3, is_leased: false) == :waiting
+    task.count_attempt()
+    expect task.status(3, is_leased: true) == :running
+  }
+
+  expect task.status(3, is_leased: false) == :set_aside
+  expect not task.may_run(3)
+}
+
+test "a task that's done doesn't run again" {
+  var task = Task(4096, 5, 0, attempts: each(0, 1, 3))
+  task.finish()
+  expect task.status(3, is_leased: each(false, true)) == :done
+  expect not task.may_run(3)
+}
