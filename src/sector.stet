@@ -1,0 +1,103 @@
+// How tasks are laid out in the file.
+//
+// A task is a cell followed by its payload, padded to a whole number of cells. Wherever a payload
+// crosses into a new sector, a continuation cell there says whose it is. So every sector starts
+// with a cell and can be read by itself, whichever of its neighbors have been punched out, and a
+// payload is never mistaken for a cell.
+import crc
+import ./cell { cell_size }
+import ./task { PayloadSize, Position, Task }
+
+// The unit that a disk writes whole or not at all.
+pub const sector_size = 512
+
+const bytes_per_continuation = sector_size - cell_size
+
+// A sector with no owner, no task and no damage has been punched out.
+pub data Sector {
+  owner: Position? = none,  // the task from an earlier sector whose payload continues here
+  tasks: List<Task> = [],   // the tasks that start here, up to any damage
+  is_damaged: Bool = false,
+}
+
+pub fn Sector.is_hole(self) -> Bool { @owner is none and @tasks.is_empty() and not @is_damaged }
+
+// The number of payload bytes that fit between a cell at `at` and the end of its sector.
+fn room_after(at: Size) -> Size {
+  require at % cell_size == 0
+
+  sector_size - at % sector_size - cell_size
+}
+
+// Where the next task starts.
+pub fn end_of(position: Position, size: PayloadSize) -> Int {
+  require position % cell_size == 0
+  claim result >= position + cell_size + size and result % cell_size == 0
+
+  continuations = max(size - room_after(position), 0).ceil_div(bytes_per_continuation)
+  position + (1 + continuations) * cell_size + size.round_up(cell_size)
+}
+
+// Adds the bytes of a new task that starts at `position`.
+pub fn lay_out(edit out: List<u8>, position: Position, payload: [u8]) {
+  require position % cell_size == 0
+
+  task = Task(position, payload.size, crc.crc32c(0, payload))
+  var laid = min(payload.size, room_after(position))
+  out.extend(cell.encode(:task(task), position))
+  out.extend(payload[..laid])
+
+  var at = position + cell_size + laid
+  while laid < payload.size {
+    size = min(payload.size - laid, bytes_per_continuation)
+    out.extend(cell.encode(:continuation(position, u32(size)), at))
+    out.extend(payload[laid..laid + size])
+    laid += size
+    at += sector_size
+  }
+
+  out.grow_by(payload.size.round_up(cell_size) - payload.size, 0)
+}
+
+// Takes a task's payload out of the bytes between its position and its end. Returns none if the
+// payload has been damaged.
+pub fn gather(task: Task, stored: [u8]) -> List<u8>? {
+  require task.position % cell_size == 0
+  require stored.size == end_of(task.position, task.size) - task.position
+
+  var payload = List<u8>(), offset = 0
+  payload.reserve(task.size)
+  while payload.size < task.size {
+    size = min(task.size - payload.size, room_after(task.position + offset))
+    payload.extend(stored[offset + cell_size..offset + cell_size + size])
+    offset += cell_size + size
+  }
+
+  if crc.crc32c(0, payload) == task.checksum { payload } else { none }
+}
+
+// Reads the sector at `at`. The last one in the queue may be short.
+pub fn parse(bytes: [u8], at: Position) -> Sector {
+  require at % sector_size == 0, bytes.size <= sector_size, bytes.size % cell_size == 0
+
+  var sector = Sector {}, offset = 0
+  if bytes.all(byte => byte == 0) { return sector }
+
+  while offset < bytes.size {
+    size = match cell.decode(bytes[offset..], at + offset) {
+      some(:task(task)) => {
+        sector.tasks.push(task)
+        task.size
+      }
+      some(:continuation(owner, size)) if offset == 0 and owner < at => {
+        sector.owner = owner
+        Int(size)
+      }
+      else => return Sector { ..sector, is_damaged: true }
+    }
+
+    offset += cell_size + size.round_up(cell_size)
+  }
+
+  sector
+}
