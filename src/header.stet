@@ -1,0 +1,55 @@
+// The header at the start of the file. It has the first block to itself, and is all in the first
+// sector, so a power cut leaves either the old header or the new one.
+//
+//   magic: 8   end: 8   retries: 4   max_attempts: 2   CRC of those: 4
+import crc
+import ./cell { cell_size }
+import ./task { MaxAttempts, Position }
+
+// The unit that's given back to the disk.
+pub const block_size = 4096
+
+pub const first_position = block_size
+pub const header_size = 26
+
+const magic = "SHRINKQ1"
+
+pub type End = Position where it >= first_position and it % cell_size == 0
+
+pub data Header {
+  max_attempts: MaxAttempts,
+
+  // Everything before this is a task or a hole. Anything after it is from an add that didn't
+  // finish.
+  end: End = first_position,
+
+  // Changes when a task that was set aside is retried, to tell running workers to look back.
+  retries: u32 = 0,
+}
+
+pub table FormatError | message: Str {
+  not_a_queue         | "it isn't a queue"
+  damaged_header      | "its header is damaged"
+  cut_short           | "it has been cut short"
+}
+
+pub fn encode(header: Header) -> [u8; header_size] {
+  var bytes = [u8(0); header_size]
+  bytes[..8].copy_from(magic)
+  bytes.store_le64(8, u64(header.end))
+  bytes.store_le32(16, header.retries)
+  bytes.store_le16(20, header.max_attempts)
+  bytes.store_le32(22, crc.crc32c(0, bytes[..22]))
+  bytes
+}
+
+pub fn decode(bytes: [u8]) -> Header {
+  if bytes.size < header_size or not bytes.starts_with(magic) { fail FormatError.not_a_queue }
+  if bytes.load_le32(22) != crc.crc32c(0, bytes[..22]) { fail FormatError.damaged_header }
+
+  Header {
+    end: End.of(bytes.load_le64(8)) else fail FormatError.damaged_header,
+    retries: bytes.load_le32(16),
+    max_attempts: MaxAttempts.of(bytes.load_le16(20)) else fail FormatError.damaged_header,
+  }
+}

@@ -1,0 +1,97 @@
+// The queue's file. Any number of processes may have it open, and they take turns at it.
+import io
+import ./header { End, FormatError, Header, block_size, header_size }
+import ./sector
+import ./task { MaxAttempts, PayloadSize, Position }
+
+// A large add is written in pieces of about this size.
+const write_size = 1 << 20
+
+pub type Store { file: io.File }
+
+// Sole use of the file. Only `Store.with_turn` makes one.
+pub type Turn { file: read io.File, pub readonly header: Header }
+
+// Makes an empty queue. It fails if the name is taken.
+pub fn create(path: Path, max_attempts: MaxAttempts) {
+  var block = List.filled(block_size, u8(0))
+  block[..header_size].copy_from(header.encode(Header { max_attempts }))
+  io.save_new(path, block)
+}
+
+pub fn open(path: Path) -> Store {
+  file = io.open_to_write(path, create: false)
+
+  // Whoever made or renamed the file may have been killed before its name was durable.
+  io.sync_parent(path)
+  Store { file }
+}
+
+// Waits until no other process is using the file, and keeps them out while `action` runs.
+pub fn Store.with_turn<T: Owned, E>(self, action: fn(edit Turn) -> T fails E) -> T {
+  @file.lock()
+  outcome = {
+    var turn = Turn { file: @file, header: read_header(@file) }
+    action(edit turn)
+  } catch e {
+    @file.unlock()
+    fail e
+  }
+
+  @file.unlock()
+  outcome
+}
+
+fn read_header(file: io.File) -> Header {
+  found = header.decode(file.read_exact(0, header_size) else fail FormatError.not_a_queue)
+  if file.size() < found.end { fail FormatError.cut_short }
+  found
+}
+
+// Makes this turn's writes durable.
+//
+// The header is written even if it hasn't changed. If another process's sync failed, what we read
+// may only be in the kernel's cache, and no later sync saves it unless it's written again.
+pub fn Turn.commit(self) {
+  @file.write_at(0, header.encode(@header))
+  @file.sync()
+}
+
+// Adds all of the tasks or none, and returns their positions once they're durable.
+pub fn Turn.append(edit self, payloads: [[u8]]) -> List<Position> {
+  @drop_unfinished_add()
+  (positions, end) = @write_tasks(payloads) catch e {
+    // If the disk is full, this makes room again. If it fails too, the next add makes the same cut.
+    @drop_unfinished_add() catch cut_error { Log.line("shrinkq: {cut_error}") }
+    fail e
+  }
+
+  // The tasks have to be on the disk before the header says that they are.
+  @file.sync()
+  @header.end = end
+  @commit()
+  positions
+}
+
+fn Turn.write_tasks(self, payloads: [[u8]]) -> (List<Position>, End) {
+  var positions = List<Position>(), pending = List<u8>(), end = @header.end
+  for index, payload in payloads {
+    size = PayloadSize.of(payload.size) else fail @file.error(:too_large)
+    next = End.of(sector.end_of(end, size)) else fail @file.error(:too_large)
+    sector.lay_out(edit pending, end, payload)
+    positions.push(end)
+    end = next
+
+    if pending.size >= write_size or index == payloads.size - 1 {
+      @file.write_at(end - pending.size, pending)
+      pending.clear()
+    }
+  }
+
+  (positions, end)
+}
+
+// Cuts off whatever was left past the end by an add that failed or was killed.
+pub fn Turn.drop_unfinished_add(self) {
+  if @file.size() > @header.end { @file.resize(@header.end) }
+}
