@@ -1,16 +1,27 @@
 // The queue's file. Any number of processes may have it open, and they take turns at it.
+import file_details
 import io
-import ./header { End, FormatError, Header, block_size, header_size }
-import ./sector
-import ./task { MaxAttempts, PayloadSize, Position }
+import system
+import ./block { Block }
+import ./header { End, FormatError, Header, block_size, first_position, header_size }
+import ./holes { Descriptor, Holes }
+import ./sector { sector_size }
+import ./task { MaxAttempts, PayloadSize, Position, Task }
 
 // A large add is written in pieces of about this size.
 const write_size = 1 << 20
 
-pub type Store { file: io.File }
+pub type Store { file: io.File, holes: Descriptor }
 
 // Sole use of the file. Only `Store.with_turn` makes one.
-pub type Turn { file: read io.File, pub readonly header: Header }
+pub type Turn { file: read io.File, holes: Descriptor, pub readonly header: Header }
+
+// What's at a position.
+pub type Found =
+  | task(Task)
+  | hole     // Only finished tasks were here.
+  | nothing  // No task starts here.
+  | damage
 
 // Makes an empty queue. It fails if the name is taken.
 pub fn create(path: Path, max_attempts: MaxAttempts) {
@@ -24,14 +35,17 @@ pub fn open(path: Path) -> Store {
 
   // Whoever made or renamed the file may have been killed before its name was durable.
   io.sync_parent(path)
-  Store { file }
+
+  identity = file_details.metadata_of(file)
+  holes = Holes.open(system.raw_name_bytes(path.display()), identity.device, identity.inode)
+  Store { file, holes }
 }
 
 // Waits until no other process is using the file, and keeps them out while `action` runs.
 pub fn Store.with_turn<T: Owned, E>(self, action: fn(edit Turn) -> T fails E) -> T {
   @file.lock()
   outcome = {
-    var turn = Turn { file: @file, header: read_header(@file) }
+    var turn = Turn { file: @file, holes: @holes, header: read_header(@file) }
     action(edit turn)
   } catch e {
     @file.unlock()
@@ -94,4 +108,34 @@ fn Turn.write_tasks(self, payloads: [[u8]]) -> (List<Position>, End) {
 // Cuts off whatever was left past the end by an add that failed or was killed.
 pub fn Turn.drop_unfinished_add(self) {
   if @file.size() > @header.end { @file.resize(@header.end) }
+}
+
+// Reads from `at` up to `size` bytes on, or to the queue's end.
+fn Turn.read(self, at: Size, size: Size) -> List<u8> {
+  @file.read_exact(at, min(size, @header.end - at)) else fail FormatError.cut_short
+}
+
+// Reads the block that has `from` in it or, if that's a hole, the first one after it that isn't.
+pub fn Turn.next_block(self, from: Size) -> Block? {
+  if from >= @header.end { return none }
+  at = block.start_of(try Holes.next_data(@holes, block.start_of(from)))
+  if at >= @header.end { return none }
+  block.parse(@read(at, block_size), at)
+}
+
+// The sector is read from its start, so a position inside a payload can't pass for a task's.
+pub fn Turn.look_up(self, position: Position) -> Found {
+  if not first_position <= position < @header.end { return :nothing }
+
+  at = position - position % sector_size
+  found = sector.parse(@read(at, sector_size), at)
+  if found.tasks.first_where(task => task.position == position) is some(task) { return :task(task) }
+  if found.is_damaged { :damage } else if found.is_hole() { :hole } else { :nothing }
+}
+
+// Returns none if the payload is damaged.
+pub fn Turn.payload(self, task: Task) -> List<u8>? {
+  end = sector.end_of(task.position, task.size)
+  if end > @header.end { return none }
+  sector.gather(task, @read(task.position, end - task.position))
 }

@@ -1,6 +1,7 @@
 import system { FakeDisk }
+import ./fakes { FakeHoles }
 
-with Fs, Disk, FileInfo, FileControl = FakeDisk.new()
+with Fs, Disk, FileInfo, FileControl = FakeDisk.new(), Holes = FakeHoles.new()
 
 fn add(payloads: [[u8]]) -> List<Position> {
   open("q").with_turn((edit turn) => turn.append(payloads))
@@ -38,4 +39,24 @@ test "a queue that has been cut short is refused" {
   _ = add(["one"])
   io.open_to_write("q").resize(4112)
   expect add(["two"]) fails FormatError.cut_short
+}
+
+test "a task is found at its position, and nowhere else" {
+  create("q", 3)
+  _ = add(["one", "two"])
+  open("q").with_turn((edit turn) => {
+    expect turn.look_up(4128) is :task(task) and turn.payload(task) == copy "two".bytes
+    for position in [0, 4097, 4112, 4160, 1 << 50] { expect turn.look_up(position) == :nothing }
+  })
+}
+
+test "a scan jumps over a hole" {
+  create("q", 3)
+  _ = add([List.filled(20_000, u8(7)), "two"])
+  Holes.punch(Descriptor { number: 0 }, 4096, 5 * 4096)
+  open("q").with_turn((edit turn) => {
+    expect turn.look_up(4096) == :hole
+    expect turn.next_block(4096) is some(found) and found.at == 6 * 4096 and found.tasks.size == 1
+    expect turn.next_block(7 * 4096) is none
+  })
 }

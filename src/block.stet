@@ -1,0 +1,37 @@
+// A block's worth of sectors, which is the unit that's read in a scan and punched out.
+import ./header { block_size }
+import ./sector { Sector, sector_size }
+import ./task { Position, Task }
+
+pub data Block {
+  at: Position,
+  size: Size,  // less than `block_size` only at the queue's end, where tasks may yet be added
+  tasks: List<Task> = [],  // the tasks that start here
+  owners: List<Position> = [],  // where the other tasks that have bytes here start
+  damage: List<Position> = [],  // the sectors that couldn't be read to their end
+}
+
+pub fn parse(bytes: [u8], at: Position) -> Block {
+  claim result.at == at and result.size == bytes.size
+
+  var block = Block { at, size: bytes.size }
+  for offset in 0..bytes.size by sector_size {
+    found = sector.parse(bytes[offset..min(offset + sector_size, bytes.size)], at + offset)
+    if found.owner is some(owner) and not block.tasks.any(task => task.position == owner) {
+      _ = block.owners.push_unique(owner)
+    }
+
+    block.tasks.extend(found.tasks)
+    if found.is_damaged { block.damage.push(at + offset) }
+  }
+
+  block
+}
+
+pub fn start_of(at: Size) -> Size { at - at % block_size }
+
+// The next block in which a task can start. This skips the middle of a large task.
+pub fn Block.next_start(self) -> Size {
+  last = @tasks.last() else return @at + block_size
+  max(@at + block_size, start_of(sector.end_of(last.position, last.size)))
+}

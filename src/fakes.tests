@@ -1,0 +1,37 @@
+// Holes for a simulated disk, which has none of its own. The queue's file has to be named q.
+import glue
+import io
+import ./holes { Descriptor, Holes }
+
+// A punch is an ordinary write of zeros, so a power cut may lose it or keep any of its sectors.
+pub shared type FakeHoles {}
+
+pub fn FakeHoles.new() -> FakeHoles { FakeHoles {} }
+
+pub FakeHoles is Holes {
+  fn open(self, _path: [u8], _device: Int, _inode: Int) -> Descriptor fails glue.LibraryError {
+    Descriptor { number: 0 }
+  }
+
+  fn punch(self, _file: Descriptor, at: Size, size: Size) fails glue.LibraryError {
+    :ok(file) = Disk.open(:path("q"), :write, :default) else fail refused()
+    if Disk.write_at(file, at, List.filled(size, u8(0))) is not :done { fail refused() }
+  }
+
+  fn next_data(self, _file: Descriptor, at: Size) -> Size? fails glue.LibraryError {
+    first_data(at) catch _ { fail refused() }
+  }
+}
+
+fn refused() -> glue.LibraryError { glue.LibraryError { message: "the disk failed" } }
+
+// Takes each whole block of zeros for a hole.
+fn first_data(from: Size) -> Size? {
+  file = io.open("q")
+  zeros = [u8(0); 4096]
+  for at in from - from % 4096..file.size() by 4096 {
+    if (file.read_exact(at, 4096) else [])[..] != zeros[..] { return max(at, from) }
+  }
+
+  none
+}
