@@ -2,6 +2,8 @@
 // sector, so a power cut leaves either the old header or the new one.
 //
 //   magic: 8   end: 8   retries: 4   max_attempts: 2   CRC of those: 4
+//
+// It's stored twice in a row, so a write that stops partway spoils only one of the copies.
 import crc
 import ./cell { cell_size }
 import ./task { MaxAttempts, Position }
@@ -10,7 +12,8 @@ import ./task { MaxAttempts, Position }
 pub const block_size = 4096
 
 pub const first_position = block_size
-pub const header_size = 26
+const copy_size = 26
+pub const header_size = 2 * copy_size
 
 const magic = "SHRINKQ1"
 
@@ -40,11 +43,19 @@ pub fn encode(header: Header) -> [u8; header_size] {
   bytes.store_le32(16, header.retries)
   bytes.store_le16(20, header.max_attempts)
   bytes.store_le32(22, crc.crc32c(0, bytes[..22]))
+  bytes.copy_items(0, copy_size, copy_size)
   bytes
 }
 
 pub fn decode(bytes: [u8]) -> Header {
-  if bytes.size < header_size or not bytes.starts_with(magic) { fail FormatError.not_a_queue }
+  if bytes.size < header_size { fail FormatError.not_a_queue }
+  decode_copy(bytes[..copy_size]) catch _ { decode_copy(bytes[copy_size..header_size]) }
+}
+
+fn decode_copy(bytes: [u8]) -> Header {
+  require bytes.size == copy_size
+
+  if not bytes.starts_with(magic) { fail FormatError.not_a_queue }
   if bytes.load_le32(22) != crc.crc32c(0, bytes[..22]) { fail FormatError.damaged_header }
 
   Header {

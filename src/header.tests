@@ -13,9 +13,19 @@ test "the layout stays as it is" {
 
 test "other files and damaged headers are refused" {
   expect decode("") fails FormatError.not_a_queue
-  expect decode("a letter that is long enough to be a header") fails FormatError.not_a_queue
+  expect decode("a long letter ".repeat(9)) fails FormatError.not_a_queue
 
   var bytes = encode(Header { max_attempts: 3 })
-  bytes[each(8..26)] ^= 0x10
+  at = each(8..26)
+  bytes[at] ^= 0x10
+  expect decode(bytes) == Header { max_attempts: 3 }
+  bytes[26 + at] ^= 0x10
   expect decode(bytes) fails FormatError.damaged_header
+}
+
+test "a write that stops partway leaves the old header or the new one" (was: Header, now: Header) {
+  for written in 0..=header_size {
+    found = decode(concat([encode(now)[..written], encode(was)[written..]]))
+    expect found == was or found == now
+  }
 }

@@ -71,6 +71,14 @@ pub fn Turn.commit(self) {
   @file.sync()
 }
 
+// The first commit puts new tasks on the disk before the header says that they're there. It also
+// mends a copy of the header that an earlier write spoiled, before we put the other at risk.
+fn Turn.change_header(edit self, changed: Header) {
+  @commit()
+  @header = changed
+  @commit()
+}
+
 // Adds all of the tasks or none, and returns their positions once they're durable.
 pub fn Turn.append(edit self, payloads: [[u8]]) -> List<Position> {
   @drop_unfinished_add()
@@ -80,10 +88,7 @@ pub fn Turn.append(edit self, payloads: [[u8]]) -> List<Position> {
     fail e
   }
 
-  // The tasks have to be on the disk before the header says that they are.
-  @file.sync()
-  @header.end = end
-  @commit()
+  @change_header(Header { ..@header, end })
   positions
 }
 

@@ -1,0 +1,75 @@
+// These tests run the real main on a simulated machine.
+import server/scenarios {
+  CommandResult, check_all_or_nothing, read_file_bytes, run_command, write_file,
+}
+import ./fakes { FakeHoles }
+import ./holes { Holes }
+
+with scenarios, Holes = FakeHoles.new()
+
+fn with_queue(scene: fn()) {
+  scenarios.run(main, autostart: false, () => {
+    expect run_command("q create") == CommandResult {}
+    scene()
+  })
+}
+
+fn prints(stdout: Str) -> CommandResult { CommandResult { stdout } }
+
+fn refuses(message: Str) -> CommandResult {
+  CommandResult { exit_code: 1, stderr: "shrinkq: {message}\n" }
+}
+
+fn flip_byte(at: Size) {
+  var bytes = read_file_bytes("q") else panic("the queue was created")
+  bytes[at] ^= 1
+  write_file("q", bytes)
+}
+
+test "tasks come from arguments, from lines or from all of the input" {
+  with_queue(() => {
+    expect run_command("q add one two") == prints("4096\n4128\n")
+    expect run_command("q add --lines", input: "three\n\nfour") == prints("4160\n4192\n4208\n")
+    expect run_command("q add --lines", input: "") == prints("")
+    expect run_command("q add", input: "five\nsix\n") == prints("4240\n")
+    expect run_command("q list").stdout.lines() == [
+      "4096 waiting 0 3", "4128 waiting 0 3", "4160 waiting 0 5", "4192 waiting 0 0",
+      "4208 waiting 0 4", "4240 waiting 0 9",
+    ]
+    expect run_command("q show 4240") == prints("five\nsix\n")
+  })
+}
+
+test "mistakes are refused" {
+  with_queue(() => {
+    write_file("letter", "Dear reader")
+    expect run_command("q create") == refuses("q: it already exists")
+    expect run_command("missing add one") == refuses("missing: no such file or folder")
+    expect run_command("letter add one") == refuses("letter: it isn't a queue")
+    expect run_command("q show 4096") == refuses("there's no such task")
+    expect run_command("q add --lines one").exit_code == 2
+    expect run_command("other create --max-attempts 0").exit_code == 2
+  })
+}
+
+test "damage is reported, and the other tasks are still listed" {
+  with_queue(() => {
+    _ = run_command("q add {"x".repeat(496)} two")
+    flip_byte(4097)
+    expect run_command("q list") == CommandResult {
+      ..refuses("q: tasks may have been lost in the damaged sectors at [4096]"),
+      stdout: "4608 waiting 0 3\n",
+    }
+
+    flip_byte(4625)
+    expect run_command("q show {each(4096, 4608)}") == refuses("it's damaged")
+  })
+}
+
+test "whatever fails, an add keeps all of its tasks or none" {
+  with_queue(() => {
+    _ = run_command("q add one")
+    input = "{"x".repeat(5000)}\nthree\n"
+    check_all_or_nothing("q add --lines", input: input, reads: ["q list", "q show 4128"])
+  })
+}
