@@ -1,7 +1,7 @@
 // The header at the start of the file. It has the first block to itself, and is all in the first
 // sector, so a power cut leaves either the old header or the new one.
 //
-//   magic: 8   end: 8   retries: 4   max_attempts: 2   CRC of those: 4
+//   magic: 8   end: 8   retries: 4   max_attempts: 1   CRC of those: 4
 //
 // It's stored twice in a row, so a write that stops partway spoils only one of the copies.
 import crc
@@ -12,7 +12,7 @@ import ./task { MaxAttempts, Position }
 pub const block_size = 4096
 
 pub const first_position = block_size
-const copy_size = 26
+const copy_size = 25
 pub const header_size = 2 * copy_size
 
 const magic = "SHRINKQ1"
@@ -41,8 +41,8 @@ pub fn encode(header: Header) -> [u8; header_size] {
   bytes[..8].copy_from(magic)
   bytes.store_le64(8, u64(header.end))
   bytes.store_le32(16, header.retries)
-  bytes.store_le16(20, header.max_attempts)
-  bytes.store_le32(22, crc.crc32c(0, bytes[..22]))
+  bytes[20] = header.max_attempts
+  bytes.store_le32(21, crc.crc32c(0, bytes[..21]))
   bytes.copy_items(0, copy_size, copy_size)
   bytes
 }
@@ -56,11 +56,11 @@ fn decode_copy(bytes: [u8]) -> Header {
   require bytes.size == copy_size
 
   if not bytes.starts_with(magic) { fail FormatError.not_a_queue }
-  if bytes.load_le32(22) != crc.crc32c(0, bytes[..22]) { fail FormatError.damaged_header }
+  if bytes.load_le32(21) != crc.crc32c(0, bytes[..21]) { fail FormatError.damaged_header }
 
   Header {
     end: End.of(bytes.load_le64(8)) else fail FormatError.damaged_header,
     retries: bytes.load_le32(16),
-    max_attempts: MaxAttempts.of(bytes.load_le16(20)) else fail FormatError.damaged_header,
+    max_attempts: MaxAttempts.of(bytes[20]) else fail FormatError.damaged_header,
   }
 }

@@ -8,7 +8,7 @@ test "a header reads back as it was written" (header: Header) {
 test "the layout stays as it is" {
   bytes = encode(Header { max_attempts: 3, end: 8192, retries: 9 })
   expect bytes.starts_with("SHRINKQ1")
-  expect codec.hex(bytes[8..22]) == "0020000000000000090000000300"
+  expect codec.hex(bytes[8..21]) == "00200000000000000900000003"
 }
 
 test "other files and damaged headers are refused" {
@@ -16,10 +16,10 @@ test "other files and damaged headers are refused" {
   expect decode("a long letter ".repeat(9)) fails FormatError.not_a_queue
 
   var bytes = encode(Header { max_attempts: 3 })
-  at = each(8..26)
+  at = each(8..25)
   bytes[at] ^= 0x10
   expect decode(bytes) == Header { max_attempts: 3 }
-  bytes[26 + at] ^= 0x10
+  bytes[25 + at] ^= 0x10
   expect decode(bytes) fails FormatError.damaged_header
 }
 

@@ -55,7 +55,7 @@ test "mistakes are refused" {
 test "damage is reported, and the other tasks are still listed" {
   with_queue(() => {
     _ = run_command("q add {"x".repeat(496)} two")
-    flip_byte(4097)
+    flip_byte(4098)
     expect run_command("q list") == CommandResult {
       ..refuses("q: tasks may have been lost in the damaged sectors at [4096]"),
       stdout: "4608 waiting 0 3\n",

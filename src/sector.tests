@@ -60,7 +60,7 @@ test "a payload that looks like a cell isn't taken for one after a hole" {
 test "damage is noticed, and the tasks before it are still found" {
   var file = List<u8>()
   for at in [0, 32, 64] { lay_out(edit file, at, "hello") }
-  file[33] ^= 1
+  file[34] ^= 1
   file[17] ^= 1
   sector = parse(file, 0)
   expect sector.is_damaged and sector.tasks.map(task => task.position) == [0]

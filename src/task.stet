@@ -3,10 +3,11 @@
 // A byte offset in the queue's file. A task's position is also its id.
 pub type Position = Int where 0 <= it < 1 << 56
 
-// A task's header has five bytes for this.
-pub type PayloadSize = Int where 0 <= it < 1 << 40
+// A task's header has six bytes for this.
+pub type PayloadSize = Int where 0 <= it < 1 << 48
 
-pub type MaxAttempts = u16 where it >= 1
+// The count is one byte, so that it can be changed atomically.
+pub type MaxAttempts = u8 where it >= 1
 
 pub table Status | label: Str {
   waiting        | "waiting"
@@ -19,7 +20,7 @@ pub type Task {
   pub readonly position: Position,
   pub readonly size: PayloadSize,
   pub readonly checksum: u32,
-  pub readonly attempts: u16,
+  pub readonly attempts: u8,
   pub readonly is_done: Bool,
 }
   // A task that's done stays done.
@@ -38,7 +39,7 @@ pub fn Task.new(
   position: Position,
   size: PayloadSize,
   checksum: u32,
-  attempts: u16 = 0,
+  attempts: u8 = 0,
   is_done: Bool = false,
 ) -> Task {
   Task { position, size, checksum, attempts, is_done }
@@ -64,7 +65,7 @@ pub fn Task.may_run(self, max_attempts: MaxAttempts) -> Bool {
 }
 
 pub fn Task.count_attempt(edit self) {
-  require @attempts < u16.max_value()
+  require @attempts < u8.max_value()
   claim @attempts == old @attempts + 1 and @is_done == old @is_done
 
   @attempts += 1
