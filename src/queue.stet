@@ -1,16 +1,21 @@
-// The queue's operations. Each takes one turn at the file.
+// The queue's operations. Each takes one turn at the file. After any failure but a Refusal, drop
+// the Queue, which ends its leases.
+import ./cursor { Cursor }
 import ./header { first_position }
 import ./store { Store, Turn }
 import ./task { Position, Status, Task }
 
-pub type Queue { store: Store }
+pub type Queue { store: Store, cursor: Cursor }
 
 // Why a request about one task was refused. The queue is unchanged.
 pub table Refusal | message: Str {
   no_such_task    | "there's no such task"
   already_done    | "it's done"
+  not_held        | "this worker doesn't hold it"
   damaged         | "it's damaged"
 }
+
+pub data Handout { id: Position, attempt: u8, payload: List<u8> }
 
 pub data Entry { task: Task, status: Status }
 
@@ -19,16 +24,62 @@ pub data Survey {
   damage: List<Position> = [],  // sectors in which tasks may have been lost
 }
 
-pub fn open(path: Path) -> Queue { Queue { store: store.open(path) } }
+pub fn open(path: Path) -> Queue { Queue { store: store.open(path), cursor: Cursor() } }
 
 // Adds all of the tasks or none, and returns their ids once they're durable.
 pub fn Queue.add(self, payloads: [[u8]]) -> List<Position> {
   @store.with_turn((edit turn) => turn.append(payloads))
 }
 
+// Hands out the oldest waiting task. No other worker gets it until this one finishes it, gives it
+// up or ends.
+pub fn Queue.take_next(edit self) -> Handout? {
+  @store.with_turn((edit turn) => hand_out(turn, @cursor.lease_next(turn) else return none))
+}
+
+// The attempt is counted before the payload is even read, since a huge one can kill a worker too.
+fn hand_out(turn: Turn, waiting: Task) -> Handout {
+  var task = copy waiting
+  task.count_attempt()
+  turn.save(task)
+  turn.commit()
+
+  payload = turn.payload(task) else fail Refusal.damaged
+  Handout { id: task.position, attempt: task.attempts, payload }
+}
+
+// Marks a task as done, whoever holds it. Once this returns, the task never comes back. It's safe
+// to repeat.
+pub fn Queue.finish(edit self, id: Position) {
+  @store.with_turn((edit turn) => {
+    // A mark that's there already may not be durable, so it's written again.
+    if existing_task(turn, id) is some(found) {
+      var task = copy found
+      task.finish()
+      turn.save(task)
+    }
+
+    turn.commit()
+    @cursor.release(turn, id)
+  })
+}
+
+// Ends an attempt that failed, and returns what has become of the task. There's nothing to write,
+// since the attempt has been counted.
+pub fn Queue.give_up(edit self, id: Position) -> Status {
+  if not @cursor.holds(id) { fail Refusal.not_held }
+  @store.with_turn((edit turn) => {
+    @cursor.release(turn, id)
+    task = existing_task(turn, id) else return :done
+    task.status(turn.header.max_attempts, is_leased: false)
+  })
+}
+
 pub fn Queue.payload(self, id: Position) -> List<u8> {
   @store.with_turn((edit turn) => {
-    turn.payload(unfinished_task(turn, id) else fail Refusal.already_done) else fail Refusal.damaged
+    task = existing_task(turn, id) else fail Refusal.already_done
+    if task.is_done { fail Refusal.already_done }
+    turn.payload(task) else fail Refusal.damaged
   })
 }
 
@@ -39,7 +90,7 @@ pub fn Queue.survey(self) -> Survey {
     while turn.next_block(at) is some(block) {
       for task in block.tasks {
         if task.is_done { continue }
-        survey.unfinished.push(Entry { task, status: task.status(turn.header.max_attempts, false) })
+        survey.unfinished.push(Entry { task, status: @status_of(turn, task) })
       }
 
       survey.damage.extend(block.damage)
@@ -50,10 +101,15 @@ pub fn Queue.survey(self) -> Survey {
   })
 }
 
-// Returns none if the task is done. Any position in a hole counts as such a task.
-fn unfinished_task(turn: Turn, id: Position) -> Task? {
+fn Queue.status_of(self, turn: Turn, task: Task) -> Status {
+  is_leased = task.attempts > 0 and (@cursor.holds(task.position) or turn.is_leased_elsewhere(task))
+  task.status(turn.header.max_attempts, is_leased)
+}
+
+// Returns none for any position in a hole, since a task that was there is done.
+fn existing_task(turn: Turn, id: Position) -> Task? {
   match turn.look_up(id) {
-    :task(task) => if task.is_done { none } else { task }
+    :task(task) => task
     :hole => none
     :nothing => fail Refusal.no_such_task
     :damage => fail Refusal.damaged

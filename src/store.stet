@@ -3,6 +3,7 @@ import file_details
 import io
 import system
 import ./block { Block }
+import ./cell
 import ./header { End, FormatError, Header, block_size, first_position, header_size }
 import ./holes { Descriptor, Holes }
 import ./sector { sector_size }
@@ -144,3 +145,36 @@ pub fn Turn.payload(self, task: Task) -> List<u8>? {
   if end > @header.end { return none }
   sector.gather(task, @read(task.position, end - task.position))
 }
+
+// Overwrites a task's cell. It's only durable after `commit`.
+pub fn Turn.save(self, task: Task) {
+  @file.write_at(task.position, cell.encode(:task(task), task.position))
+}
+
+// A lease is a lock on the task's bytes, which the kernel drops when its process ends. So a killed
+// worker's tasks are free at once, and a slow worker never loses one to a timeout.
+//
+// Returns false if another process has the lease. It doesn't tell whether this one has.
+pub fn Turn.try_lease(self, task: Task) -> Bool {
+  match Disk.lock(@file.handle, task.position, stored_size(task), :exclusive) {
+    :done => true
+    :failed(:busy) => false
+    :failed(reason) => fail @file.error(reason)
+  }
+}
+
+pub fn Turn.end_lease(self, task: Task) {
+  if Disk.lock(@file.handle, task.position, stored_size(task), :unlock) is :failed(reason) {
+    fail @file.error(reason)
+  }
+}
+
+pub fn Turn.is_leased_elsewhere(self, task: Task) -> Bool {
+  match Disk.is_locked(@file.handle, task.position, stored_size(task)) {
+    :locked => true
+    :unlocked => false
+    :failed(reason) => fail @file.error(reason)
+  }
+}
+
+fn stored_size(task: Task) -> Int { sector.end_of(task.position, task.size) - task.position }

@@ -1,0 +1,68 @@
+// Finds the oldest waiting task without reading the whole queue each time. All of this can be
+// worked out again from the file, so none of it is saved.
+import ./header { first_position }
+import ./sector
+import ./store { Turn }
+import ./task { Position, Task }
+
+pub type Cursor {
+  frontier: Size = first_position,    // The tasks from here on haven't been looked at.
+  passed: List<Position> = [],        // the earlier ones that may be waiting again, in order
+  held: Map<Position, Task> = Map(),  // the ones that this process has leased
+}
+
+pub fn Cursor.new() -> Cursor { Cursor {} }
+
+pub fn Cursor.holds(self, id: Position) -> Bool { @held.has(id) }
+
+// Leases the oldest waiting task, if there is one.
+pub fn Cursor.lease_next(edit self, turn: Turn) -> Task? {
+  claim if succeeds and result is some(task) { task.may_run(turn.header.max_attempts) }
+
+  task = try (@lease_passed(turn) else @lease_new(turn))
+  @held[task.position] = task
+  task
+}
+
+// Ends this process's lease, if it has one. The task is offered again if it may still run.
+pub fn Cursor.release(edit self, turn: Turn, id: Position) {
+  task = @held.swap_remove(id) else return
+  turn.end_lease(task)
+  @passed.insert(@passed.partition_point(position => position < id), id)
+}
+
+fn Cursor.lease_passed(edit self, turn: Turn) -> Task? {
+  var index = 0
+  while index < @passed.size {
+    if turn.look_up(@passed[index]) is :task(task) and task.may_run(turn.header.max_attempts) {
+      if turn.try_lease(task) {
+        _ = @passed.remove(index)
+        return task
+      }
+
+      index += 1
+    } else {
+      _ = @passed.remove(index)
+    }
+  }
+
+  none
+}
+
+fn Cursor.lease_new(edit self, turn: Turn) -> Task? {
+  while turn.next_block(@frontier) is some(block) {
+    for task in block.tasks {
+      if task.position < @frontier { continue }
+      @frontier = sector.end_of(task.position, task.size)
+      if not task.may_run(turn.header.max_attempts) or @holds(task.position) { continue }
+      if turn.try_lease(task) { return task }
+
+      // Another worker has it, but may fail or be killed.
+      @passed.push(task.position)
+    }
+
+    @frontier = max(@frontier, block.at + block.size)
+  }
+
+  none
+}

@@ -1,0 +1,82 @@
+import system { FakeDisk }
+import ./fakes { FakeHoles }
+import ./holes { Holes }
+
+with Fs, Disk, FileInfo, FileControl = FakeDisk.new(), Holes = FakeHoles.new()
+
+fn queue_of(payloads: [[u8]]) -> Queue {
+  store.create("q", 3)
+  queue = open("q")
+  _ = queue.add(payloads)
+  queue
+}
+
+// Takes a task, and returns its payload and which attempt this is.
+fn Queue.next(edit self) -> Text {
+  handout = @take_next() else return "empty"
+  "{handout.payload.utf8_lossy()} {handout.attempt}"
+}
+
+fn Queue.statuses(self) -> List<Status> { @survey().unfinished.map(entry => entry.status) }
+
+test "tasks are handed out in order, and finished in any order" {
+  var queue = queue_of(["a", "b", "c"])
+  expect [queue.next(), queue.next(), queue.next(), queue.next()] == ["a 1", "b 1", "c 1", "empty"]
+  queue.finish(4160)
+  queue.finish(4096)
+  expect queue.statuses() == [:running]
+
+  Disk.restart(0)
+  queue = open("q")
+  expect [queue.next(), queue.next()] == ["b 2", "empty"]
+}
+
+test "a task that failed goes before newer ones, until it's set aside" {
+  var queue = queue_of(["a", "b"])
+  for attempt in 1..=3 {
+    expect queue.next() == "a {attempt}"
+    expect queue.give_up(4096) == if attempt < 3 { :waiting } else { :set_aside }
+  }
+
+  expect queue.give_up(4096) fails Refusal.not_held
+  expect queue.next() == "b 1"
+}
+
+test "a task that takes the machine down each time is set aside" {
+  _ = queue_of(["a", "b"])
+  for attempt in 1..=3 {
+    var doomed = open("q")
+    expect doomed.next() == "a {attempt}"
+    Disk.restart(0)
+  }
+
+  var queue = open("q")
+  expect queue.next() == "b 1"
+  expect queue.statuses() == [:set_aside, :running]
+}
+
+test "a task is one worker's until that worker is gone" {
+  var first = queue_of(["a", "b", "c"]), second = open("q")
+  expect [first.next(), second.next()] == ["a 1", "b 1"]
+  expect second.statuses() == [:running, :running, :waiting]
+
+  _ = take first
+  expect [second.next(), second.next()] == ["a 2", "c 1"]
+}
+
+test "a task that's finished behind its worker's back stays finished" {
+  var worker = queue_of(["a"]), operator = open("q")
+  expect worker.next() == "a 1"
+  operator.finish(4096)
+  expect worker.give_up(4096) == :done
+  expect worker.next() == "empty"
+}
+
+test "a worker that has found the queue empty sees later tasks" {
+  var worker = queue_of([])
+  for payload in ["a", "b".repeat(5000), "c"] {
+    expect worker.next() == "empty"
+    _ = open("q").add([payload])
+    expect worker.next() == "{payload} 1"
+  }
+}
