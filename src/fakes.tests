@@ -1,19 +1,22 @@
 // Holes for a simulated disk, which has none of its own. The queue's file has to be named q.
 import glue
 import io
+import sim
 import ./holes { Descriptor, Holes }
 
 // A punch is an ordinary write of zeros, so a power cut may lose it or keep any of its sectors.
-pub shared type FakeHoles {}
+pub shared type FakeHoles { pub can_punch: Bool = true }
 
 pub fn FakeHoles.new() -> FakeHoles { FakeHoles {} }
 
 pub FakeHoles is Holes {
   fn open(self, _path: [u8], _device: Int, _inode: Int) -> Descriptor fails glue.LibraryError {
+    if sim.should_fail("open") { fail refused() }
     Descriptor { number: 0 }
   }
 
   fn punch(self, _file: Descriptor, at: Size, size: Size) fails glue.LibraryError {
+    if not @can_punch { fail refused() }
     :ok(file) = Disk.open(:path("q"), :write, :default) else fail refused()
     if Disk.write_at(file, at, List.filled(size, u8(0))) is not :done { fail refused() }
   }

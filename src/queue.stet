@@ -2,6 +2,8 @@
 // the Queue, which ends its leases.
 import ./cursor { Cursor }
 import ./header { first_position }
+import ./reclaim
+import ./sector
 import ./store { Store, Turn }
 import ./task { Position, Status, Task }
 
@@ -57,10 +59,20 @@ pub fn Queue.finish(edit self, id: Position) {
       var task = copy found
       task.finish()
       turn.save(task)
+      reclaim.commit_and_punch(turn, id, sector.end_of(id, task.size))
+    } else {
+      turn.commit()
     }
 
-    turn.commit()
     @cursor.release(turn, id)
+  })
+}
+
+// Frees the space that was left in use by a process that was killed, or by copying the file.
+pub fn Queue.sweep(self) {
+  @store.with_turn((edit turn) => {
+    turn.drop_unfinished_add()
+    reclaim.commit_and_punch(turn, first_position, turn.header.end)
   })
 }
 

@@ -151,6 +151,8 @@ pub fn Turn.save(self, task: Task) {
   @file.write_at(task.position, cell.encode(:task(task), task.position))
 }
 
+pub fn Turn.punch(self, at: Size, size: Size) { Holes.punch(@holes, at, size) }
+
 // A lease is a lock on the task's bytes, which the kernel drops when its process ends. So a killed
 // worker's tasks are free at once, and a slow worker never loses one to a timeout.
 //

@@ -1,0 +1,78 @@
+// Gives the blocks that hold only finished tasks back to the disk.
+//
+// Each block is judged by what's in the file, and not by anything that this process remembers. So
+// it doesn't matter which workers finished its tasks, or whether they're still alive.
+import ./block { Block }
+import ./header { block_size }
+import ./store { Found, Turn }
+
+data Stretch { start: Size, end: Size } where start < end
+
+// Commits the turn, and then punches out each spent block that has a byte in `from..to`.
+pub fn commit_and_punch(turn: Turn, from: Size, to: Size) {
+  stretches = find_spent(turn, from, to)
+
+  // If a hole reached the disk before a done mark did, a power cut would bring back a task without
+  // its payload.
+  turn.commit()
+
+  for stretch in stretches {
+    // The tasks are done all the same, and the next worker to start tries again.
+    turn.punch(stretch.start, stretch.end - stretch.start) catch e {
+      Log.line("shrinkq: couldn't give space back to the disk: {e}")
+    }
+  }
+}
+
+fn find_spent(turn: Turn, from: Size, to: Size) -> List<Stretch> {
+  var stretches = List<Stretch>(), at = from
+  while at < to {
+    block = turn.next_block(at) else break
+    if block.at >= to { break }
+
+    owners = block.owners.map(owner => turn.look_up(owner))
+    if is_spent(block, owners) {
+      save_marks_again(turn, block, owners)
+      add_block(edit stretches, block.at)
+    }
+
+    ends_unfinished = block.tasks.last() is some(last) and not last.is_done
+    at = if ends_unfinished { block.next_start() } else { block.at + block_size }
+  }
+
+  stretches
+}
+
+// `owners` is what was found at each of `block.owners`.
+fn is_spent(block: Block, owners: [Found]) -> Bool {
+  block.size == block_size
+    and block.damage.is_empty()
+    and block.tasks.all(task => task.is_done)
+    and owners.all(is_finished)
+}
+
+fn is_finished(owner: Found) -> Bool {
+  match owner {
+    :task(task) => task.is_done
+    :hole => true
+    :nothing | :damage => false
+  }
+}
+
+// A done mark whose sync failed in another process still reads back, but no later sync saves it
+// unless it's written again.
+fn save_marks_again(turn: Turn, block: Block, owners: [Found]) {
+  for task in block.tasks { turn.save(task) }
+  for owner in owners {
+    if owner is :task(task) { turn.save(task) }
+  }
+}
+
+// Neighboring blocks are joined, so that one system call frees them all.
+fn add_block(edit stretches: List<Stretch>, at: Size) {
+  if edit stretches.last() is some(last) and last.end == at {
+    last.end = at + block_size
+  } else {
+    stretches.push(Stretch { start: at, end: at + block_size })
+  }
+}
