@@ -5,6 +5,7 @@ import io
 import system
 import ./header { FormatError }
 import ./queue { Queue, Refusal, Survey }
+import ./session
 import ./store
 import ./task { MaxAttempts, Position }
 
@@ -14,6 +15,8 @@ data Options { file: cli.File, command: Command }
 type Command =
   | create(Create)               // make an empty queue
   | add(tasks: List<Text>, Add)  // add each argument, or else standard input, and print the ids
+  | session                      // answer take, done ID and fail ID on standard input
+  | done(id: Position)           // mark a task as done
   | list                         // print each unfinished task's id, status, attempts and size
   | show(id: Position)           // print an unfinished task
 
@@ -34,6 +37,14 @@ fn run(path: Path, command: Command) {
   match command {
     :create(options) => store.create(path, options.max_attempts)
     :add(tasks, options) => add(queue.open(path), tasks, options)
+    :session => {
+      var worker = queue.open(path)
+      session.run(edit worker)
+    }
+    :done(id) => {
+      var opened = queue.open(path)
+      opened.finish(id)
+    }
     :list => list(queue.open(path).survey())
     :show(id) => io.write_stdout(queue.open(path).payload(id))
   }

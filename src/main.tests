@@ -1,6 +1,6 @@
 // These tests run the real main on a simulated machine.
 import server/scenarios {
-  CommandResult, check_all_or_nothing, read_file_bytes, run_command, write_file,
+  CommandResult, check_all_or_nothing, check_concurrent, read_file_bytes, run_command, write_file,
 }
 import ./fakes { FakeHoles }
 import ./holes { Holes }
@@ -71,5 +71,69 @@ test "whatever fails, an add keeps all of its tasks or none" {
     _ = run_command("q add one")
     input = "{"x".repeat(5000)}\nthree\n"
     check_all_or_nothing("q add --lines", input: input, reads: ["q list", "q show 4128"])
+  })
+}
+
+fn session_with(requests: [Str]) -> List<Text> {
+  outcome = run_command("q session", input: requests.map(request => "{request}\n").join(""))
+  expect outcome.exit_code == 0
+  outcome.stdout.lines().map(line => copy line)
+}
+
+test "a session finishes tasks out of order, and the next one gets what it left" {
+  with_queue(() => {
+    _ = run_command("q add one two three")
+    expect session_with(["take", "take", "done 4128", "fail 4096", "take"])
+      == ["task 4096 1 3", "one", "task 4128 1 3", "two", "done", "waiting", "task 4096 2 3", "one"]
+    expect session_with(["take", "fail 4096", "take", "take"])
+      == ["task 4096 3 3", "one", "aside", "task 4160 1 5", "three", "empty"]
+    expect run_command("q list") == prints("4096 aside 3 3\n4160 waiting 1 5\n")
+  })
+}
+
+test "a session goes on after a request that it refuses" {
+  with_queue(() => {
+    _ = run_command("q add one")
+    expect session_with(["fail 4096", "done 4112", "done", "done -1", "take"]) == [
+      "error this worker doesn't hold it",
+      "error there's no such task",
+      "error expected take, done ID or fail ID",
+      "error expected take, done ID or fail ID",
+      "task 4096 1 3",
+      "one",
+    ]
+  })
+}
+
+test "a request that's cut off isn't acted on" {
+  with_queue(() => {
+    _ = run_command("q add one")
+    expect run_command("q session", input: "done 4096") == prints("")
+    expect run_command("q list") == prints("4096 waiting 0 3\n")
+  })
+}
+
+test "whatever fails, a task is either done or whole" {
+  with_queue(() => {
+    _ = run_command("q add --lines", input: "one\n{"x".repeat(9000)}\nthree\n")
+    check_all_or_nothing("q done 4128", reads: ["q list", "q show 4128", "q show 4096"])
+  })
+}
+
+table Concurrent | arguments: Str {
+  add            | "q add two"
+  finish_small   | "q done 4096"
+  finish_large   | "q done 4128"
+  list           | "q list"
+  show           | "q show 4128"
+}
+
+test "two commands at once act as if one ran after the other" (
+  first: Concurrent,
+  second: Concurrent,
+) {
+  with_queue(() => {
+    _ = run_command("q add --lines", input: "one\n{"x".repeat(9000)}\n")
+    check_concurrent(first.arguments, second.arguments)
   })
 }
