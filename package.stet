@@ -2,7 +2,8 @@ stet 55 sha384:26ddffcae810c9e652173bd82c143449b901fbec22662ef3d37be99e9c436ea6b
 
 // All that this program may access. If its code needs more, stet check says what to add.
 limits src/main.stet
-  may run nothing
+  may run anything
+  only src/worker may use programs
   may edit $1
 
 // A sandbox can only be granted a folder, and would create a mistyped queue name as one. Running in

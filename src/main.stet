@@ -1,5 +1,6 @@
 // shrinkq FILE COMMAND
 import cli
+import exec
 import glue
 import io
 import system
@@ -8,17 +9,19 @@ import ./queue { Queue, Refusal, Survey }
 import ./session
 import ./store
 import ./task { MaxAttempts, Position }
+import ./worker
 
 // A durable work queue in one file, which gives the space of finished tasks back to the disk.
 data Options { file: cli.File, command: Command }
 
 type Command =
-  | create(Create)               // make an empty queue
+  | create(Create)  // make an empty queue
   | add(tasks: List<Text>, Add)  // add each argument, or else standard input, and print the ids
-  | session                      // answer take, done ID and fail ID on standard input
-  | done(id: Position)           // mark a task as done
-  | list                         // print each unfinished task's id, status, attempts and size
-  | show(id: Position)           // print an unfinished task
+  | work(program: cli.Setting, arguments: cli.Rest, Work)  // run a program on each task
+  | session  // answer take, done ID and fail ID on standard input
+  | done(id: Position)  // mark a task as done
+  | list  // print each unfinished task's id, status, attempts and size
+  | show(id: Position)  // print an unfinished task
 
 data Create {
   max_attempts: MaxAttempts = 3,  // set a task aside after N attempts
@@ -26,6 +29,10 @@ data Create {
 
 data Add {
   lines: Bool,  // make a task of each line of standard input
+}
+
+data Work {
+  until_empty: Bool,  // exit when no task is waiting
 }
 
 Options is cli.Cli { file as "FILE", command as "COMMAND" }
@@ -37,9 +44,13 @@ fn run(path: Path, command: Command) {
   match command {
     :create(options) => store.create(path, options.max_attempts)
     :add(tasks, options) => add(queue.open(path), tasks, options)
+    :work(program, arguments, options) => {
+      var opened = queue.open(path)
+      worker.run(edit opened, program.setting(), arguments.texts(), options.until_empty)
+    }
     :session => {
-      var worker = queue.open(path)
-      session.run(edit worker)
+      var opened = queue.open(path)
+      session.run(edit opened)
     }
     :done(id) => {
       var opened = queue.open(path)
@@ -84,6 +95,7 @@ fn main() -> u8 {
     message = match failure {
       io.Error(e) => e.unquoted()
       glue.LibraryError(e) => "{file}: {e.message}"
+      exec.RunError(e) => "{e}"
       FormatError(e) => "{file}: {e.message}"
       Refusal(e) => "{e.message}"
       DamageFound(e) => "{file}: tasks may have been lost in the damaged sectors at {e.sectors}"

@@ -1,6 +1,9 @@
 // These tests run the real main on a simulated machine.
+import exec { Script }
+import tasks
 import server/scenarios {
-  CommandResult, check_all_or_nothing, check_concurrent, read_file_bytes, run_command, write_file,
+  CommandResult, check_all_or_nothing, check_concurrent, read_file_bytes, run_command,
+  start_command, write_file,
 }
 import ./fakes { FakeHoles }
 import ./holes { Holes }
@@ -135,5 +138,52 @@ test "two commands at once act as if one ran after the other" (
   with_queue(() => {
     _ = run_command("q add --lines", input: "one\n{"x".repeat(9000)}\n")
     check_concurrent(first.arguments, second.arguments)
+  })
+}
+
+test "a worker finishes the tasks whose program succeeds" {
+  with_queue(() => {
+    Exec.register("job", Script { steps: [:read_to_end] })
+    _ = run_command("q add one two")
+    expect run_command("q work --until-empty job --flag") == prints("")
+    expect Exec.calls == [["job", "--flag"], ["job", "--flag"]]
+    expect run_command("q list") == prints("")
+  })
+}
+
+test "a worker sets aside a task whose program keeps failing" {
+  with_queue(() => {
+    Exec.register("job", Script { steps: [:read_to_end], code: 7 })
+    _ = run_command("q add one")
+    expect run_command("q work --until-empty job").stderr.lines() == [
+      "shrinkq: task 4096 exited with 7 on attempt 1",
+      "shrinkq: task 4096 exited with 7 on attempt 2",
+      "shrinkq: task 4096 exited with 7 on attempt 3, so it's set aside",
+    ]
+    expect run_command("q list") == prints("4096 aside 3 3\n")
+  })
+}
+
+test "a program that can't be started ends the worker" {
+  with_queue(() => {
+    Exec.register("job", Script { runnable: false })
+    _ = run_command("q add one two")
+    expect run_command("q work job").exit_code == 1
+    expect run_command("q list") == prints("4096 waiting 1 3\n4128 waiting 0 3\n")
+  })
+}
+
+test "an idle worker picks up new tasks, and finishes the running one at SIGTERM" {
+  with_queue(() => {
+    Exec.register("job", Script { steps: [:read_to_end, :sleep(10s)] })
+    process = start_command("q work job")
+    _ = tasks.sleep(1s)
+    _ = run_command("q add one two")
+    _ = tasks.sleep(1s)
+    expect run_command("q list") == prints("4096 running 1 3\n4128 waiting 0 3\n")
+
+    process.signal(:term)
+    expect process.wait_for_exit(1m) == 143
+    expect run_command("q list") == prints("4128 waiting 0 3\n")
   })
 }

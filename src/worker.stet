@@ -1,0 +1,72 @@
+// Runs a program on each task in turn. For several at once, start several workers.
+import exec
+import sockets
+import system
+import tasks
+import ./queue { Handout, Queue }
+
+// How long an idle worker waits before it looks for new tasks, or for those of a worker that died.
+const poll_interval = 100ms
+
+// Works until SIGTERM or Ctrl-C, or with `until_empty`, until no task is waiting. A signal lets the
+// running task end, so that a restart doesn't cost it an attempt.
+pub fn run(edit queue: Queue, program: Setting, arguments: [Text], until_empty: Bool) {
+  command = exec.any_program(program, arguments)
+  queue.sweep()
+
+  (_, received) = sockets.until_signal([:term, :int], forever, () => {
+    while not tasks.is_canceled() {
+      if tasks.uncanceled(forever, () => run_next(edit queue, command)) { continue }
+      if until_empty { break }
+      _ = tasks.sleep(poll_interval)
+    }
+  })
+
+  if received is some(signal) { Signals.exit_with_signal(signal) }
+}
+
+// Returns false if no task is waiting. It fails if the program can't be started, and that ends the
+// worker, so a mistyped name doesn't get the whole queue set aside.
+fn run_next(edit queue: Queue, command: Command) -> Bool {
+  task = queue.take_next() else return false
+  status = attempt(command, task)
+  if status is :exited(0) {
+    queue.finish(task.id)
+  } else {
+    fate = if queue.give_up(task.id) == :set_aside { ", so it's set aside" } else { "" }
+    report = "task {task.id} {describe(status)} on attempt {task.attempt}{fate}"
+    Log.line("shrinkq: {system.unquoted_line(report)}")
+  }
+
+  true
+}
+
+fn attempt(command: Command, task: Handout) -> exec.ExitStatus {
+  options = exec.Start {
+    output: :inherit,
+    error: :inherit,
+    env: [
+      exec.Variable { name: "SHRINKQ_ID", value: "{task.id}" },
+      exec.Variable { name: "SHRINKQ_ATTEMPT", value: "{task.attempt}" },
+    ],
+
+    // Nothing that the program starts may outlive it or this worker, or it could still be running
+    // when the task is handed out again.
+    group: :tree(0s),
+  }
+
+  exec.run(command, options, input: task.payload).status catch e {
+    // The run also fails if the program left a process behind, but its own status still decides.
+    status = e.result.status
+    if status is :exited(_) | :killed(_) | :needs_terminal { status } else { fail e }
+  }
+}
+
+fn describe(status: exec.ExitStatus) -> Text {
+  match status {
+    :exited(code) => "exited with {code}"
+    :killed(signal) => "was killed by signal {signal}"
+    :needs_terminal => "tried to use the terminal"
+    else => panic("a program that ran can't end in any other way")
+  }
+}

@@ -1,0 +1,68 @@
+#!/bin/sh
+# Runs the built program, $PROGRAM, with real children, real kills and real holes.
+set -eu
+
+expect() {
+  [ "$1" = "$2" ] || { echo "expected '$2', but got '$1'"; exit 1; }
+}
+
+# Waits up to 30 seconds for a command to succeed.
+eventually() {
+  for _ in $(seq 300); do "$@" && return; sleep 0.1; done
+  echo "never happened: $*"
+  exit 1
+}
+
+is_gone() { ! kill -0 "$1" 2> /dev/null; }
+
+echo "a program gets its task, id and attempt, and the queue's name needn't be UTF-8"
+odd=$(printf 'q\377')
+"$PROGRAM" "$odd" create
+expect "$("$PROGRAM" "$odd" add hello)" 4096
+expect "$("$PROGRAM" "$odd" work --until-empty sh -c 'echo "$(cat) $SHRINKQ_ID $SHRINKQ_ATTEMPT"')" \
+  "hello 4096 1"
+
+echo "a task that kills its worker is set aside, and the space around it is given back"
+"$PROGRAM" q create --max-attempts 2
+head -c 5000000 /dev/urandom > large
+"$PROGRAM" q add < large > /dev/null
+poison=$("$PROGRAM" q add poison)
+"$PROGRAM" q add < large > /dev/null
+size=$(stat -c %s q)
+
+job='if [ "$SHRINKQ_ID" = '$poison' ]; then
+  sleep 60 & echo $! > grandchild; kill -9 "$(cat worker)"; wait
+else cmp - large; fi'
+for code in 137 137 0; do
+  status=0
+  sh -c 'echo $$ > worker; exec "$@"' sh "$PROGRAM" q work --until-empty sh -c "$job" || status=$?
+  expect $status $code
+  eventually is_gone "$(cat grandchild)"
+done
+
+expect "$("$PROGRAM" q list)" "$poison aside 2 6"
+expect "$("$PROGRAM" q show "$poison")" poison
+expect "$(stat -c %s q)" "$size"
+[ "$(du -k q | cut -f1)" -le 16 ] || { echo "still in use: $(du -k q)"; exit 1; }
+
+echo "a copy that has lost its holes gets them back"
+cp --sparse=never q copy
+"$PROGRAM" copy work --until-empty false
+cmp q copy
+[ "$(du -k copy | cut -f1)" -le 16 ] || { echo "still in use: $(du -k copy)"; exit 1; }
+
+echo "a program may leave its input unread, and a process behind"
+"$PROGRAM" q add < large > /dev/null
+"$PROGRAM" q work --until-empty sh -c 'sleep 60 & echo $! > grandchild; [ $SHRINKQ_ATTEMPT = 2 ]'
+eventually is_gone "$(cat grandchild)"
+expect "$("$PROGRAM" q list)" "$poison aside 2 6"
+
+echo "SIGTERM lets the running task finish"
+"$PROGRAM" q add slow > /dev/null
+timeout 60 "$PROGRAM" q work sh -c 'touch started; until [ -e go ]; do sleep 0.1; done' &
+eventually test -e started
+kill $!
+sleep 0.3
+touch go
+wait $! || expect $? 143
+expect "$("$PROGRAM" q list)" "$poison aside 2 6"
