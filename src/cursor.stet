@@ -9,6 +9,7 @@ pub type Cursor {
   frontier: Size = first_position,    // The tasks from here on haven't been looked at.
   passed: List<Position> = [],        // the earlier ones that may be waiting again, in order
   held: Map<Position, Task> = Map(),  // the ones that this process has leased
+  retries: u32 = 0,                   // the header's, when this last started over
 }
 
 pub fn Cursor.new() -> Cursor { Cursor {} }
@@ -18,6 +19,10 @@ pub fn Cursor.holds(self, id: Position) -> Bool { @held.has(id) }
 // Leases the oldest waiting task, if there is one.
 pub fn Cursor.lease_next(edit self, turn: Turn) -> Task? {
   claim if succeeds and result is some(task) { task.may_run(turn.header.max_attempts) }
+
+  if turn.header.retries != @retries {
+    (@frontier, @passed, @retries) = (first_position, [], turn.header.retries)
+  }
 
   task = try (@lease_passed(turn) else @lease_new(turn))
   @held[task.position] = task

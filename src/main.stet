@@ -1,14 +1,16 @@
 // shrinkq FILE COMMAND
 import cli
 import exec
+import file_details
 import glue
 import io
 import system
+import unix
 import ./header { FormatError }
 import ./queue { Queue, Refusal, Survey }
 import ./session
 import ./store
-import ./task { MaxAttempts, Position }
+import ./task { MaxAttempts, Position, Status }
 import ./worker
 
 // A durable work queue in one file, which gives the space of finished tasks back to the disk.
@@ -20,6 +22,8 @@ type Command =
   | work(program: cli.Setting, arguments: cli.Rest, Work)  // run a program on each task
   | session  // answer take, done ID and fail ID on standard input
   | done(id: Position)  // mark a task as done
+  | retry(id: Position)  // offer a task that was set aside again
+  | status  // count the unfinished tasks, and the bytes that the file takes up
   | list  // print each unfinished task's id, status, attempts and size
   | show(id: Position)  // print an unfinished task
 
@@ -56,7 +60,9 @@ fn run(path: Path, command: Command) {
       var opened = queue.open(path)
       opened.finish(id)
     }
-    :list => list(queue.open(path).survey())
+    :retry(id) => queue.open(path).retry(id)
+    :status => print_status(queue.open(path).survey(), file_details.metadata_of(io.open(path)))
+    :list => print_list(queue.open(path).survey())
     :show(id) => io.write_stdout(queue.open(path).payload(id))
   }
 }
@@ -74,13 +80,29 @@ fn add(queue: Queue, arguments: [Text], options: Add) {
   io.with_stdout(print => for id in ids { print("{id}\n") })
 }
 
-fn list(survey: Survey) {
+fn print_list(survey: Survey) {
   io.with_stdout(
     print => for entry in survey.unfinished {
       print("{entry.task.position} {entry.status.label} {entry.task.attempts} {entry.task.size}\n")
     }
   )
 
+  fail_if_damaged(survey)
+}
+
+fn print_status(survey: Survey, file: unix.Metadata) {
+  io.with_stdout(print => {
+    for status in [Status.waiting, :running, :set_aside] {
+      print("{status.label} {survey.unfinished.count(entry => entry.status == status)}\n")
+    }
+
+    print("file-bytes {file.size}\ndisk-bytes {file.blocks * 512}\n")
+  })
+
+  fail_if_damaged(survey)
+}
+
+fn fail_if_damaged(survey: Survey) {
   if not survey.damage.is_empty() { fail DamageFound { sectors: survey.damage } }
 }
 

@@ -187,3 +187,17 @@ test "an idle worker picks up new tasks, and finishes the running one at SIGTERM
     expect run_command("q list") == prints("4128 waiting 0 3\n")
   })
 }
+
+test "status counts the tasks, and retry brings one back" {
+  with_queue(() => {
+    _ = run_command("q add one two three")
+    _ = session_with(["take", "fail 4096", "take", "fail 4096", "take"])
+
+    // The simulated disk hands out its space in sectors.
+    expect run_command("q status")
+      == prints("waiting 2\nrunning 0\naside 1\nfile-bytes 4192\ndisk-bytes 4608\n")
+    expect run_command("q retry 4096") == prints("")
+    expect run_command("q retry 4096") == refuses("it isn't set aside")
+    expect session_with(["take"]) == ["task 4096 1 3", "one"]
+  })
+}

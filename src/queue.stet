@@ -14,6 +14,7 @@ pub table Refusal | message: Str {
   no_such_task    | "there's no such task"
   already_done    | "it's done"
   not_held        | "this worker doesn't hold it"
+  not_set_aside   | "it isn't set aside"
   damaged         | "it's damaged"
 }
 
@@ -87,11 +88,23 @@ pub fn Queue.give_up(edit self, id: Position) -> Status {
   })
 }
 
+// Gives a task that was set aside a new set of attempts. It keeps its place in the order.
+pub fn Queue.retry(self, id: Position) {
+  @store.with_turn((edit turn) => {
+    var task = unfinished_task(turn, id)
+    if @status_of(turn, task) != :set_aside { fail Refusal.not_set_aside }
+
+    // This comes first, so that a kill can't leave a waiting task that no worker will look for.
+    turn.announce_retry()
+    task.forget_attempts()
+    turn.save(task)
+    turn.commit()
+  })
+}
+
 pub fn Queue.payload(self, id: Position) -> List<u8> {
   @store.with_turn((edit turn) => {
-    task = existing_task(turn, id) else fail Refusal.already_done
-    if task.is_done { fail Refusal.already_done }
-    turn.payload(task) else fail Refusal.damaged
+    turn.payload(unfinished_task(turn, id)) else fail Refusal.damaged
   })
 }
 
@@ -116,6 +129,12 @@ pub fn Queue.survey(self) -> Survey {
 fn Queue.status_of(self, turn: Turn, task: Task) -> Status {
   is_leased = task.attempts > 0 and (@cursor.holds(task.position) or turn.is_leased_elsewhere(task))
   task.status(turn.header.max_attempts, is_leased)
+}
+
+fn unfinished_task(turn: Turn, id: Position) -> Task {
+  task = existing_task(turn, id) else fail Refusal.already_done
+  if task.is_done { fail Refusal.already_done }
+  task
 }
 
 // Returns none for any position in a hole, since a task that was there is done.

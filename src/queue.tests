@@ -80,3 +80,28 @@ test "a worker that has found the queue empty sees later tasks" {
     expect worker.next() == "{payload} 1"
   }
 }
+
+test "a running worker finds a retried task in its old place" {
+  var worker = queue_of(["a", "b", "c"])
+  for _ in 0..3 {
+    _ = worker.give_up((worker.take_next() else panic("a is waiting")).id)
+  }
+
+  expect worker.next() == "b 1"
+
+  open("q").retry(4096)
+  expect [worker.next(), worker.next(), worker.next()] == ["a 1", "c 1", "empty"]
+}
+
+test "only a task that's set aside can be retried" {
+  var worker = queue_of(["a"])
+  expect open("q").retry(4096) fails Refusal.not_set_aside
+  for _ in 0..2 {
+    _ = worker.give_up((worker.take_next() else panic("a is waiting")).id)
+  }
+
+  expect worker.next() == "a 3"
+  expect open("q").retry(4096) fails Refusal.not_set_aside
+  worker.finish(4096)
+  expect open("q").retry(4096) fails Refusal.already_done
+}

@@ -80,6 +80,11 @@ fn Turn.change_header(edit self, changed: Header) {
   @commit()
 }
 
+// Tells running workers that a task which they've gone past may be waiting again.
+pub fn Turn.announce_retry(edit self) {
+  @change_header(Header { ..@header, retries: @header.retries +% 1 })
+}
+
 // Adds all of the tasks or none, and returns their positions once they're durable.
 pub fn Turn.append(edit self, payloads: [[u8]]) -> List<Position> {
   @drop_unfinished_add()

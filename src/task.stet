@@ -76,3 +76,9 @@ pub fn Task.finish(edit self) {
 
   @is_done = true
 }
+
+pub fn Task.forget_attempts(edit self) {
+  claim @attempts == 0 and @is_done == old @is_done
+
+  @attempts = 0
+}
