@@ -66,6 +66,10 @@ fn Cursor.lease_new(edit self, turn: Turn) -> Task? {
       @passed.push(task.position)
     }
 
+    for at in block.damage {
+      Log.line("shrinkq: tasks may have been lost in the damaged sector at {at}")
+    }
+
     @frontier = max(@frontier, block.at + block.size)
   }
 

@@ -201,3 +201,31 @@ test "status counts the tasks, and retry brings one back" {
     expect session_with(["take"]) == ["task 4096 1 3", "one"]
   })
 }
+
+test "a task with a damaged payload is set aside, and never handed out" {
+  with_queue(() => {
+    _ = run_command("q add one two")
+    flip_byte(4113)
+    expect run_command("q session", input: "take\n") == CommandResult {
+      stdout: "task 4128 1 3\ntwo\n",
+      stderr: "shrinkq: task 4096 is damaged, so it's set aside\n",
+    }
+
+    expect run_command("q list") == prints("4096 aside 3 3\n4128 waiting 1 3\n")
+  })
+}
+
+test "the queue goes on past a damaged cell, and keeps its block" {
+  with_queue(() => {
+    _ = run_command("q add one")
+    flip_byte(4098)
+    expect run_command("q add", input: "x".repeat(9000)) == prints("4608\n")
+    expect run_command("q session", input: "take\ndone 4608\ntake\n").stdout
+      == "task 4608 1 9000\n{"x".repeat(9000)}\ndone\nempty\n"
+    expect run_command("q session", input: "take\n").stderr
+      == "shrinkq: tasks may have been lost in the damaged sector at 4096\n"
+
+    flip_byte(4098)
+    expect run_command("q show 4096") == prints("one")
+  })
+}

@@ -37,17 +37,34 @@ pub fn Queue.add(self, payloads: [[u8]]) -> List<Position> {
 // Hands out the oldest waiting task. No other worker gets it until this one finishes it, gives it
 // up or ends.
 pub fn Queue.take_next(edit self) -> Handout? {
-  @store.with_turn((edit turn) => hand_out(turn, @cursor.lease_next(turn) else return none))
+  @store.with_turn((edit turn) => next_handout(turn, edit @cursor))
 }
 
-// The attempt is counted before the payload is even read, since a huge one can kill a worker too.
-fn hand_out(turn: Turn, waiting: Task) -> Handout {
+fn next_handout(turn: Turn, edit cursor: Cursor) -> Handout? {
+  while cursor.lease_next(turn) is some(waiting) {
+    if hand_out(turn, waiting) is some(handout) { return handout }
+    cursor.release(turn, waiting.position)
+  }
+
+  none
+}
+
+// Returns none if the payload is damaged, and sets the task aside.
+fn hand_out(turn: Turn, waiting: Task) -> Handout? {
+  // The attempt is counted before the payload is even read, since a huge one can kill a worker too.
   var task = copy waiting
   task.count_attempt()
   turn.save(task)
   turn.commit()
 
-  payload = turn.payload(task) else fail Refusal.damaged
+  payload = turn.payload(task) else {
+    Log.line("shrinkq: task {task.position} is damaged, so it's set aside")
+    task.set_aside(turn.header.max_attempts)
+    turn.save(task)
+    turn.commit()
+    return none
+  }
+
   Handout { id: task.position, attempt: task.attempts, payload }
 }
 

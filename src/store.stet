@@ -87,6 +87,8 @@ pub fn Turn.announce_retry(edit self) {
 
 // Adds all of the tasks or none, and returns their positions once they're durable.
 pub fn Turn.append(edit self, payloads: [[u8]]) -> List<Position> {
+  if payloads.is_empty() { return [] }
+
   @drop_unfinished_add()
   (positions, end) = @write_tasks(payloads) catch e {
     // If the disk is full, this makes room again. If it fails too, the next add makes the same cut.
@@ -99,7 +101,7 @@ pub fn Turn.append(edit self, payloads: [[u8]]) -> List<Position> {
 }
 
 fn Turn.write_tasks(self, payloads: [[u8]]) -> (List<Position>, End) {
-  var positions = List<Position>(), pending = List<u8>(), end = @header.end
+  var positions = List<Position>(), pending = List<u8>(), end = @next_position()
   for index, payload in payloads {
     size = PayloadSize.of(payload.size) else fail @file.error(:too_large)
     next = End.of(sector.end_of(end, size)) else fail @file.error(:too_large)
@@ -114,6 +116,12 @@ fn Turn.write_tasks(self, payloads: [[u8]]) -> (List<Position>, End) {
   }
 
   (positions, end)
+}
+
+// Where a new task goes. It couldn't be read behind damage in the same sector.
+fn Turn.next_position(self) -> End {
+  if @header.end % sector_size == 0 or @look_up(@header.end - 1) == :nothing { return @header.end }
+  End.of(@header.end.round_up(sector_size)) else fail @file.error(:too_large)
 }
 
 // Cuts off whatever was left past the end by an add that failed or was killed.

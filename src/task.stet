@@ -82,3 +82,9 @@ pub fn Task.forget_attempts(edit self) {
 
   @attempts = 0
 }
+
+pub fn Task.set_aside(edit self, max_attempts: MaxAttempts) {
+  claim not @may_run(max_attempts) and @is_done == old @is_done
+
+  @attempts = max_attempts
+}
