@@ -1,0 +1,130 @@
+// Runs two workers on generated steps, beside a plain list that's written from the spec.
+import system { FakeDisk }
+import ./fakes { FakeHoles }
+import ./holes { Holes }
+import ./queue { Queue }
+import ./store
+import ./task { Status }
+
+with Fs, Disk, FileInfo, FileControl = FakeDisk.new(), Holes = FakeHoles.new()
+
+const max_attempts = 2
+
+type Worker = Int where 0 <= it <= 1
+
+table Length | bytes: Size {
+  empty      | 0
+  short      | 20
+  half_block | 1984
+  one_block  | 3968
+  long       | 9000
+}
+
+// A u8 picks one of the tasks so far.
+type Step =
+  | add(Length)
+  | next(Worker)
+  | finish(Worker, u8)
+  | give_up(Worker)
+  | retry(u8)
+  | kill(Worker)
+  | cut_power(seed: u8)
+
+type Steps = List<Step> where it.size <= 40
+
+data Plain {
+  id: Size,
+  end: Size,
+  payload: List<u8>,
+  attempts: Int = 0,
+  holder: Worker? = none,
+  is_done: Bool = false,
+}
+
+fn Plain.status(self) -> Status {
+  if @is_done { return :done }
+  if @holder is not none { return :running }
+  if @attempts == max_attempts { :set_aside } else { :waiting }
+}
+
+type World { workers: List<Queue>, tasks: List<Plain> = [] }
+
+fn World.apply(edit self, step: Step) {
+  match step {
+    :add(length) => {
+      payload = List.filled_by(length.bytes, i => u8(1 + (i + @tasks.size) % 255))
+      id = @workers[0].add([payload])[0]
+      @tasks.push(Plain { id, end: Fs.files["q"].size, payload })
+    }
+    :next(worker) => {
+      handout = @workers[worker].take_next()
+      oldest = @tasks.find_where(task => task.status() == :waiting) else {
+        expect handout is none
+        return
+      }
+
+      edit task = @tasks[oldest]
+      (task.attempts, task.holder) = (task.attempts + 1, worker)
+      expect handout is some(given)
+        and (given.id, Int(given.attempt), given.payload) == (task.id, task.attempts, task.payload)
+    }
+    :finish(worker, pick) => if not @tasks.is_empty() {
+      edit task = @tasks[Int(pick) % @tasks.size]
+      @workers[worker].finish(task.id)
+      (task.is_done, task.holder) = (true, none)
+    }
+    :give_up(worker) => if @tasks.find_last_where(task => task.holder == worker) is some(newest) {
+      @tasks[newest].holder = none
+      expect @workers[worker].give_up(@tasks[newest].id) == @tasks[newest].status()
+    }
+    :retry(pick) => if not @tasks.is_empty() {
+      edit task = @tasks[Int(pick) % @tasks.size]
+      if task.status() == :set_aside {
+        @workers[0].retry(task.id)
+        task.attempts = 0
+      } else {
+        expect @workers[0].retry(task.id) fails queue.Refusal(_)
+      }
+    }
+    :kill(worker) => @restart(worker)
+    :cut_power(seed) => {
+      Disk.restart(seed)
+      for worker in 0..2 { @restart(worker) }
+    }
+  }
+}
+
+fn World.restart(edit self, worker: Worker) {
+  @workers[worker] = queue.open("q")
+  @workers[worker].sweep()
+  for edit task in @tasks {
+    if task.holder == worker { task.holder = none }
+  }
+}
+
+fn World.compare(self) {
+  unfinished = @tasks.filter(task => not task.is_done)
+  survey = @workers[1].survey()
+  expect survey.damage.is_empty()
+  expect survey.unfinished.map(entry => (Int(entry.task.position), entry.status))
+    == unfinished.map(task => (Int(task.id), task.status()))
+  for task in unfinished { expect @workers[1].payload(task.id) == task.payload }
+
+  // A whole block is a hole exactly if no unfinished task has a byte in it.
+  file = Fs.files["q"]
+  zeros = [u8(0); 4096]
+  for at in 4096..file.size - 4095 by 4096 {
+    is_needed = unfinished.any(task => task.id < at + 4096 and task.end > at)
+    expect (file[at..at + 4096] != zeros[..]) == is_needed
+  }
+}
+
+test "the queue agrees with a plain list" (lengths: [Length; 4], steps: Steps) {
+  store.create("q", max_attempts)
+  var world = World { workers: [queue.open("q"), queue.open("q")] }
+  for length in lengths { world.apply(:add(length)) }
+  for step in steps {
+    world.apply(step)
+    world.compare()
+  }
+}
