@@ -1,0 +1,127 @@
+// Interrupts a worker at each of its changes to the disk, lets a second one carry on from whatever
+// is left, and cuts the power. What they were told along the way has to stay true.
+import system { FakeDisk, FakeLog }
+import ./fakes { FakeHoles }
+import ./holes { Holes }
+import ./queue { Queue }
+import ./store
+
+with Fs, Disk, FileInfo, FileControl = FakeDisk.new(), Holes = FakeHoles.new(), Log = FakeLog.new()
+
+const max_attempts = 2
+
+type Promises {
+  added: Map<Size, List<u8>> = Map(),
+  handouts: Map<Size, Int> = Map(),
+  maybe_done: Set<Size> = Set(),  // Finishing these was asked for.
+  done: Set<Size> = Set(),        // Finishing these was confirmed.
+}
+
+fn Promises.add(edit self, worker: Queue, sizes: [Size]) {
+  payloads = sizes.map(size => List.filled(size, u8(1 + size % 255)))
+  for i, id in worker.add(payloads.map(payload => payload[..])) {
+    expect not @added.has(id)
+    @added[id] = payloads[i]
+  }
+}
+
+fn Promises.next(edit self, edit worker: Queue) -> Size? {
+  handout = try worker.take_next()
+  @handouts.increment(handout.id)
+  expect not @done.has(handout.id)
+  expect @handouts[handout.id] <= handout.attempt <= max_attempts
+  handout.id
+}
+
+fn Promises.finish(edit self, edit worker: Queue, id: Size) {
+  @maybe_done.add(id)
+  worker.finish(id)
+  @done.add(id)
+}
+
+// Adds tasks, takes up to four, and finishes all but the first of those, newest first.
+fn Promises.work(edit self) {
+  var worker = queue.open("q"), held = List<Size>()
+  worker.sweep()
+  @add(worker, [30, 9000, 3000, 4000])
+  for _ in 0..4 { held.push(@next(edit worker) else break) }
+  for id in reverse held[1..] { @finish(edit worker, id) }
+}
+
+fn Promises.verify(self) {
+  reader = queue.open("q")
+  survey = reader.survey()
+  expect survey.damage.is_empty()
+  for entry in survey.unfinished {
+    id = entry.task.position
+    payload = reader.payload(id)  // This fails if any of it has been punched out.
+    expect not @done.has(id) and entry.task.attempts >= (@handouts.get(id) else 0)
+    if @added.get(id) is some(added) { expect payload == added }
+  }
+
+  for id, _ in @added {
+    expect @maybe_done.has(id) or survey.unfinished.any(entry => entry.task.position == id)
+  }
+}
+
+// One round of work makes fewer changes than this, which the last test checks.
+const most_changes = 60
+
+type Fault = power_cut | failed_change
+
+fn survives(fault: Fault, after_changes: Int, seed: Int) {
+  store.create("q", max_attempts)
+  var promises = Promises {}
+  match fault {
+    :power_cut => Disk.power_loss_after = after_changes
+    :failed_change => Fs.failing_changes = [after_changes]
+  }
+
+  promises.work() catch _ {}
+  Fs.failing_changes = []
+  if fault == :power_cut { Disk.restart(seed) }
+
+  // This sweep trusts what it reads, even if that's only in the cache.
+  queue.open("q").sweep()
+  Disk.restart(seed)
+  promises.verify()
+
+  promises.work()
+  Disk.restart(seed)
+  promises.verify()
+}
+
+test "no promise is broken by a power cut at any point" {
+  survives(:power_cut, each(0..most_changes), seed: each(0..6))
+}
+
+test "no promise is broken by a write or a sync that fails, and a power cut after it" {
+  survives(:failed_change, each(0..most_changes), seed: each(0..6))
+}
+
+test "no promise is broken by several faults in a row" (faults: [(Fault, u8, u8); 5]) {
+  store.create("q", max_attempts)
+  var promises = Promises {}
+  for (fault, pick, seed) in faults {
+    match fault {
+      :power_cut => Disk.power_loss_after = Int(pick) % most_changes
+      :failed_change => Fs.failing_changes = [Int(pick) % most_changes]
+    }
+
+    promises.work() catch _ {}
+    Fs.failing_changes = []
+    if fault == :power_cut { Disk.restart(seed) }
+    promises.verify()
+  }
+
+  Disk.restart(0)
+  promises.verify()
+}
+
+test "the faults reach to the end of the work" {
+  store.create("q", max_attempts)
+  changes_before = Fs.changes_tried
+  var promises = Promises {}
+  promises.work()
+  expect Fs.changes_tried - changes_before < most_changes
+}
