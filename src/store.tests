@@ -60,3 +60,15 @@ test "a scan jumps over a hole" {
     expect turn.next_block(7 * 4096) is none
   })
 }
+
+test "an add whose sync failed doesn't spoil the next one" {
+  create("q", 3)
+  Fs.failing_syncs = 1
+  expect add([List.filled(10_000, u8(1))]) fails
+  expect add([List.filled(10_000, u8(2))]) == [4096]
+
+  Disk.restart(0)
+  open("q").with_turn((edit turn) => {
+    expect turn.look_up(4096) is :task(task) and turn.payload(task) == List.filled(10_000, u8(2))
+  })
+}
