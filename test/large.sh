@@ -1,0 +1,33 @@
+#!/bin/sh
+# Runs the built program, $PROGRAM, on many tasks and on a large one.
+set -eu
+
+expect() {
+  [ "$1" = "$2" ] || { echo "expected '$2', but got '$1'"; exit 1; }
+}
+
+field() { "$PROGRAM" "$1" status | sed -n "s/^$2 //p"; }
+
+echo "a million tasks, of which a stretch in the middle is finished from its far end"
+"$PROGRAM" many create
+seq 1000000 | "$PROGRAM" many add --lines > ids
+in_use=$(field many disk-bytes)
+
+# Each of these tasks takes 32 bytes, so this is ten whole blocks.
+sed -n 512001,513280p ids | tac | sed 's/^/done /' | "$PROGRAM" many session > replies
+expect "$(sort -u replies)" done
+expect "$(field many waiting)" 998720
+expect "$("$PROGRAM" many show "$(sed -n 512000p ids)")" 512000
+expect "$("$PROGRAM" many show "$(sed -n 513281p ids)")" 513281
+
+# The file system may take a block to keep track of the hole.
+[ $((in_use - $(field many disk-bytes))) -ge $((9 * 4096)) ]
+
+echo "a task of 200 MB"
+"$PROGRAM" one create
+head -c 200000000 /dev/urandom > large
+"$PROGRAM" one add < large > /dev/null
+"$PROGRAM" one work --until-empty cmp - large
+expect "$("$PROGRAM" one list)" ""
+[ "$(field one file-bytes)" -gt 200000000 ]
+[ "$(field one disk-bytes)" -le 16384 ]
