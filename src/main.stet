@@ -7,11 +7,16 @@ import io
 import system
 import unix
 import ./header { FormatError }
+import ./holes { Holes }
 import ./queue { Queue, Refusal, Survey }
+import ./reclaim
 import ./session
 import ./store
 import ./task { MaxAttempts, Position, Status }
 import ./worker
+
+// The rules about what may be punched out are on this one function.
+claim never uses Holes.punch except [reclaim.commit_and_punch]
 
 // A durable work queue in one file, which gives the space of finished tasks back to the disk.
 data Options { file: cli.File, command: Command }

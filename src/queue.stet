@@ -1,5 +1,6 @@
 // The queue's operations. Each takes one turn at the file. After any failure but a Refusal, drop
 // the Queue, which ends its leases.
+import io
 import ./cursor { Cursor }
 import ./header { first_position }
 import ./reclaim
@@ -31,12 +32,37 @@ pub fn open(path: Path) -> Queue { Queue { store: store.open(path), cursor: Curs
 
 // Adds all of the tasks or none, and returns their ids once they're durable.
 pub fn Queue.add(self, payloads: [[u8]]) -> List<Position> {
+  claim after io.File.write_at(_, _, _) returned _ {
+    if succeeds { io.File.sync returned _ }
+  }
+
   @store.with_turn((edit turn) => turn.append(payloads))
 }
 
 // Hands out the oldest waiting task. No other worker gets it until this one finishes it, gives it
 // up or ends.
 pub fn Queue.take_next(edit self) -> Handout? {
+  // The task was unfinished and had attempts left, and this attempt is one more than it had used.
+  claim if succeeds and result is some(handout) {
+    any Cursor.lease_next(_, turn) returned some(found) {
+      found.position == handout.id
+        and not found.is_done
+        and handout.attempt == found.attempts + 1
+        and handout.attempt <= turn.header.max_attempts
+    }
+  }
+
+  // The new count has been written, and is on the disk.
+  claim if succeeds and result is some(handout) {
+    any Turn.save(_, task) returned _ {
+      task.position == handout.id and task.attempts == handout.attempt
+    }
+  }
+
+  claim after io.File.write_at(_, _, _) returned _ {
+    if succeeds { io.File.sync returned _ }
+  }
+
   @store.with_turn((edit turn) => next_handout(turn, edit @cursor))
 }
 
@@ -71,6 +97,17 @@ fn hand_out(turn: Turn, waiting: Task) -> Handout? {
 // Marks a task as done, whoever holds it. Once this returns, the task never comes back. It's safe
 // to repeat.
 pub fn Queue.finish(edit self, id: Position) {
+  claim if succeeds {
+    any Turn.save(_, task) returned _ { task.position == id and task.is_done }
+      or any Turn.look_up(_, position) returned :hole { position == id }
+  }
+
+  // It never writes a task as unfinished, and all that it writes is on the disk when it returns.
+  claim before Turn.save(_, task) { task.is_done }
+  claim after io.File.write_at(_, _, _) returned _ {
+    if succeeds { io.File.sync returned _ }
+  }
+
   @store.with_turn((edit turn) => {
     // A mark that's there already may not be durable, so it's written again.
     if existing_task(turn, id) is some(found) {

@@ -2,14 +2,28 @@
 //
 // Each block is judged by what's in the file, and not by anything that this process remembers. So
 // it doesn't matter which workers finished its tasks, or whether they're still alive.
+import io
 import ./block { Block }
 import ./header { block_size }
+import ./holes { Holes }
 import ./store { Found, Turn }
 
 data Stretch { start: Size, end: Size } where start < end
 
 // Commits the turn, and then punches out each spent block that has a byte in `from..to`.
 pub fn commit_and_punch(turn: Turn, from: Size, to: Size) {
+  // Each byte that's punched out is in a block that was found to be spent.
+  claim before Holes.punch(_, start, size) {
+    every byte in start..start + size {
+      any is_spent(block, _) returned true { block.at <= byte < block.at + block_size }
+    }
+  }
+
+  // Whatever has been written is on the disk before any punch, and before this returns.
+  claim before Holes.punch(_, _, _) { io.File.sync returned _ }
+  claim after io.File.sync(_) returned _ { io.File.write_at never called }
+  claim if succeeds { io.File.sync returned _ }
+
   stretches = find_spent(turn, from, to)
 
   // If a hole reached the disk before a done mark did, a power cut would bring back a task without
@@ -25,8 +39,31 @@ pub fn commit_and_punch(turn: Turn, from: Size, to: Size) {
 }
 
 fn find_spent(turn: Turn, from: Size, to: Size) -> List<Stretch> {
+  claim if succeeds {
+    every stretch in result {
+      every byte in stretch.start..stretch.end {
+        any is_spent(block, _) returned true { block.at <= byte < block.at + block_size }
+      }
+    }
+  }
+
+  // A block is judged as it was read, along with each task that runs into it.
+  claim before is_spent(block, owners) {
+    last Turn.next_block(_, _) returned found and found == block and every i in 0..owners.size {
+      any Turn.look_up(_, position) returned owner {
+        position == block.owners[i] and owner == owners[i]
+      }
+    }
+  }
+
   var stretches = List<Stretch>(), at = from
   while at < to {
+    invariant every stretch in stretches {
+      every byte in stretch.start..stretch.end {
+        any is_spent(block, _) returned true { block.at <= byte < block.at + block_size }
+      }
+    }
+
     block = turn.next_block(at) else break
     if block.at >= to { break }
 
@@ -45,6 +82,14 @@ fn find_spent(turn: Turn, from: Size, to: Size) -> List<Stretch> {
 
 // `owners` is what was found at each of `block.owners`.
 fn is_spent(block: Block, owners: [Found]) -> Bool {
+  proved require owners.size == block.owners.size
+
+  // A block is kept if any task in it is unfinished, or might be, or if more can be added to it.
+  claim if any task in block.tasks { not task.is_done } { not result }
+  claim if any owner in owners { owner is :task(task) and not task.is_done } { not result }
+  claim if owners.has(:damage) or owners.has(:nothing) or block.damage.size > 0 { not result }
+  claim if block.size < block_size { not result }
+
   block.size == block_size
     and block.damage.is_empty()
     and block.tasks.all(task => task.is_done)

@@ -144,6 +144,8 @@ pub fn Turn.next_block(self, from: Size) -> Block? {
 
 // The sector is read from its start, so a position inside a payload can't pass for a task's.
 pub fn Turn.look_up(self, position: Position) -> Found {
+  claim if succeeds and result is :task(task) { task.position == position }
+
   if not first_position <= position < @header.end { return :nothing }
 
   at = position - position % sector_size
@@ -161,6 +163,12 @@ pub fn Turn.payload(self, task: Task) -> List<u8>? {
 
 // Overwrites a task's cell. It's only durable after `commit`.
 pub fn Turn.save(self, task: Task) {
+  claim if succeeds {
+    any io.File.write_at(_, at, bytes) returned _ {
+      at == task.position and bytes.size == cell.cell_size and cell.decode(bytes, at) == :task(task)
+    }
+  }
+
   @file.write_at(task.position, cell.encode(:task(task), task.position))
 }
 
