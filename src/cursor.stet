@@ -33,7 +33,11 @@ pub fn Cursor.lease_next(edit self, turn: Turn) -> Task? {
 pub fn Cursor.release(edit self, turn: Turn, id: Position) {
   task = @held.swap_remove(id) else return
   turn.end_lease(task)
-  @passed.insert(@passed.partition_point(position => position < id), id)
+
+  // After a retry the frontier may be behind this task again, with older ones still to come.
+  if id < @frontier {
+    @passed.insert(@passed.partition_point(position => position < id), id)
+  }
 }
 
 fn Cursor.lease_passed(edit self, turn: Turn) -> Task? {

@@ -105,3 +105,19 @@ test "only a task that's set aside can be retried" {
   worker.finish(4096)
   expect open("q").retry(4096) fails Refusal.already_done
 }
+
+test "retried tasks go before a newer one that fails meanwhile" {
+  store.create("q", 2)
+  var worker = open("q")
+  _ = worker.add(["a", "b", "c"])
+  for _ in 0..4 {
+    _ = worker.give_up((worker.take_next() else panic("a or b is waiting")).id)
+  }
+
+  expect worker.next() == "c 1"
+
+  for id in [4096, 4128] { open("q").retry(id) }
+  expect worker.next() == "a 1"
+  _ = worker.give_up(4160)
+  expect [worker.next(), worker.next(), worker.next()] == ["b 1", "c 2", "empty"]
+}
