@@ -22,6 +22,7 @@ pub FakeHoles is Holes {
   }
 
   fn next_data(self, _file: Descriptor, at: Size) -> Size? fails glue.LibraryError {
+    if sim.should_fail("next_data") { fail refused() }
     first_data(at) catch _ { fail refused() }
   }
 }

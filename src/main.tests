@@ -135,6 +135,7 @@ test "two commands at once act as if one ran after the other" (
   first: Concurrent,
   second: Concurrent,
 ) {
+  set_time_limit(120s)
   with_queue(() => {
     _ = run_command("q add --lines", input: "one\n{"x".repeat(9000)}\n")
     check_concurrent(first.arguments, second.arguments)
