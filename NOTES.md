@@ -17,3 +17,21 @@
    done, through any kill or power cut.
 5. The oldest waiting task is handed out first, and to one worker at a time.
 6. A whole block that holds only finished tasks goes back to the disk.
+
+## Other rules
+- A task that failed is offered again at once, ahead of newer ones. A retried task keeps its place too.
+- There's no time limit on a task. A worker that hangs keeps its task until it's killed.
+- A program that can't be started ends its worker, and costs the one task an attempt.
+- Whatever a task's program leaves running is killed when it exits, and its own exit code decides.
+- `done` is safe to repeat. Nothing is kept about the tasks in a hole, so it accepts any id there.
+- An `add` that fails or is killed before it prints its ids may still have added its tasks.
+- `add --lines` ends a line at LF or CR LF, and an empty line is an empty task.
+- A session ignores a last request that has no newline, since it may have been cut off.
+- The header's block and a last block that isn't full are never punched out.
+- A punch that fails is logged, and the task is still done. Each worker, as it starts, frees any space
+  that a failure, a kill or a copy of the file has left in use.
+- A task whose payload is damaged is set aside, and never handed out. A damaged cell hides the rest of
+  its sector: workers log it and go on, its block is kept, and `list` and `status` exit with 1.
+- Two kinds of damage go unnoticed: a changed count of attempts, and a sector that has become all
+  zeros, which looks like a hole, so the tasks that started in it are taken for done.
+- Every command needs permission to write the file.
