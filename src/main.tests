@@ -165,6 +165,18 @@ test "a worker sets aside a task whose program keeps failing" {
   })
 }
 
+test "a task whose program is killed by a signal isn't done" {
+  with_queue(() => {
+    Exec.register("job", Script { steps: [:read_to_end] })
+    _ = run_command("q add one")
+    _ = session_with(["take", "fail 4096", "take"])
+    Exec.wait.answer_next(:killed(11))
+    expect run_command("q work --until-empty job").stderr
+      == "shrinkq: task 4096 was killed by signal 11 on attempt 3, so it's set aside\n"
+    expect run_command("q show 4096") == prints("one")
+  })
+}
+
 test "a program that can't be started ends the worker" {
   with_queue(() => {
     Exec.register("job", Script { runnable: false })

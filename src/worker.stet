@@ -11,6 +11,11 @@ const poll_interval = 100ms
 // Works until SIGTERM or Ctrl-C, or with `until_empty`, until no task is waiting. A signal lets the
 // running task end, so that a restart doesn't cost it an attempt.
 pub fn run(edit queue: Queue, program: Setting, arguments: [Text], until_empty: Bool) {
+  // So the rules on `run_next` cover all that a worker starts, takes and finishes.
+  claim never uses exec.run except [run_next]
+  claim never uses Queue.take_next except [run_next]
+  claim never uses Queue.finish except [run_next]
+
   command = exec.any_program(program, arguments)
   queue.sweep()
 
@@ -28,6 +33,21 @@ pub fn run(edit queue: Queue, program: Setting, arguments: [Text], until_empty: 
 // Returns false if no task is waiting. It fails if the program can't be started, and that ends the
 // worker, so a mistyped name doesn't get the whole queue set aside.
 fn run_next(edit queue: Queue, command: Command) -> Bool {
+  // The program is started at most once, and only on the task that was just handed out.
+  claim exec.run.calls.size <= 1
+  claim before exec.run(_, options, input: input) {
+    last Queue.take_next(_) returned some(task)
+      and input == task.payload
+      and options.env == variables_for(task)
+  }
+
+  // That task is finished if its program exits with 0, and nothing else is ever finished.
+  claim before Queue.finish(_, id) {
+    last Queue.take_next(_) returned some(task) and id == task.id and has_program_succeeded()
+  }
+
+  claim if succeeds { not has_program_succeeded() or Queue.finish returned _ }
+
   task = queue.take_next() else return false
   status = attempt(command, task)
   if status is :exited(0) {
@@ -41,14 +61,24 @@ fn run_next(edit queue: Queue, command: Command) -> Bool {
   true
 }
 
+// A run that fails still has the program's status, as `attempt` explains.
+spec fn has_program_succeeded() -> Bool {
+  any exec.run returned run { run.status == :exited(0) }
+    or any exec.run failed e { e.result.status == :exited(0) }
+}
+
+fn variables_for(task: Handout) -> List<exec.Variable> {
+  [
+    exec.Variable { name: "SHRINKQ_ID", value: "{task.id}" },
+    exec.Variable { name: "SHRINKQ_ATTEMPT", value: "{task.attempt}" },
+  ]
+}
+
 fn attempt(command: Command, task: Handout) -> exec.ExitStatus {
   options = exec.Start {
     output: :inherit,
     error: :inherit,
-    env: [
-      exec.Variable { name: "SHRINKQ_ID", value: "{task.id}" },
-      exec.Variable { name: "SHRINKQ_ATTEMPT", value: "{task.attempt}" },
-    ],
+    env: variables_for(task),
 
     // Nothing that the program starts may outlive it or this worker, or it could still be running
     // when the task is handed out again.

@@ -66,3 +66,14 @@ sleep 0.3
 touch go
 wait $! || expect $? 143
 expect "$("$PROGRAM" q list)" "$poison aside 2 6"
+
+echo "a task that crashes its program is kept whole, even if the program leaves a process behind"
+for job in 'kill -9 $$' 'sleep 60 & kill -9 $$'; do
+  rm -f crashes
+  "$PROGRAM" crashes create --max-attempts 1
+  "$PROGRAM" crashes add < large > /dev/null
+  "$PROGRAM" crashes work --until-empty sh -c "$job" 2> log
+  expect "$(sed -n 's/^shrinkq: //p' log)" \
+    "task 4096 was killed by signal 9 on attempt 1, so it's set aside"
+  "$PROGRAM" crashes show 4096 | cmp - large
+done
