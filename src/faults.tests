@@ -5,6 +5,7 @@ import ./fakes { FakeHoles }
 import ./holes { Holes }
 import ./queue { Queue }
 import ./store
+import ./task { Status }
 
 with Fs, Disk, FileInfo, FileControl = FakeDisk.new(), Holes = FakeHoles.new(), Log = FakeLog.new()
 
@@ -124,4 +125,49 @@ test "the faults reach to the end of the work" {
   var promises = Promises {}
   promises.work()
   expect Fs.changes_tried - changes_before < most_changes
+}
+
+// Returns a running worker that has gone past the queue's one task, which is set aside.
+fn worker_past_a_task_set_aside() -> Queue {
+  store.create("q", max_attempts)
+  var worker = queue.open("q")
+  _ = worker.add(["poison"])
+  while worker.take_next() is some(handout) { _ = worker.give_up(handout.id) }
+  expect statuses() == [:set_aside]
+  worker
+}
+
+fn statuses() -> List<Status> {
+  queue.open("q").survey().unfinished.map(entry => entry.status)
+}
+
+fn confirms_retry() -> Bool {
+  queue.open("q").retry(4096) catch _ { return false }
+  true
+}
+
+// A retry makes no more changes than this, which the next two tests check.
+const most_retry_changes = 8
+
+test "a retry that was confirmed survives a power cut" {
+  _ = worker_past_a_task_set_aside()
+  after_changes = each(0..=most_retry_changes)
+  Disk.power_loss_after = after_changes
+  is_confirmed = confirms_retry()
+  expect is_confirmed or after_changes < most_retry_changes
+
+  Disk.restart(each(0..6))
+  expect statuses() == [:waiting] or (statuses() == [:set_aside] and not is_confirmed)
+  expect queue.open("q").payload(4096) == "poison".bytes
+}
+
+test "wherever a retry stops, a running worker finds the task if it's waiting" {
+  var worker = worker_past_a_task_set_aside()
+  after_changes = each(0..=most_retry_changes)
+  Fs.failing_changes = [after_changes]
+  expect confirms_retry() or after_changes < most_retry_changes
+
+  Fs.failing_changes = []
+  is_waiting = statuses() == [:waiting]
+  expect (worker.take_next() is not none) == is_waiting
 }

@@ -144,6 +144,22 @@ pub fn Queue.give_up(edit self, id: Position) -> Status {
 
 // Gives a task that was set aside a new set of attempts. It keeps its place in the order.
 pub fn Queue.retry(self, id: Position) {
+  // It only clears the count of this task, which was unfinished and had no attempts left.
+  claim before Turn.save(_, task) {
+    last Turn.look_up(turn, _) returned :task(found)
+      and found.position == id
+      and not found.is_done
+      and found.attempts >= turn.header.max_attempts
+      and task == Task(id, found.size, found.checksum, attempts: 0)
+  }
+
+  // Workers have been told before the task changes, and the change is on the disk when it returns.
+  claim before Turn.save(_, _) { Turn.announce_retry returned _ }
+  claim if succeeds { Turn.save returned _ }
+  claim after io.File.write_at(_, _, _) returned _ {
+    if succeeds { io.File.sync returned _ }
+  }
+
   @store.with_turn((edit turn) => {
     var task = unfinished_task(turn, id)
     if @status_of(turn, task) != :set_aside { fail Refusal.not_set_aside }
