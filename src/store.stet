@@ -32,6 +32,18 @@ pub fn create(path: Path, max_attempts: MaxAttempts) {
 }
 
 pub fn open(path: Path) -> Store {
+  claim if succeeds { io.sync_parent(path) returned _ }
+
+  // Holes are only punched in the file that's read and written.
+  claim if succeeds {
+    any file_details.metadata_of<io.File>(file) returned identity {
+      file.name == result.file.name
+        and any Holes.open(_, device, inode) returned holes {
+          device == identity.device and inode == identity.inode and holes == result.holes
+        }
+    }
+  }
+
   file = io.open_to_write(path, create: false)
 
   // Whoever made or renamed the file may have been killed before its name was durable.

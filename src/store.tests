@@ -20,6 +20,14 @@ test "tasks are added one after another, and survive a power cut" {
   expect end() == after_large + 32 and Fs.files["q"].size == after_large + 32
 }
 
+test "a queue keeps its tasks under a name that wasn't durable when they were added" {
+  create("old", 3)
+  io.rename("old", "q", durable: false)
+  _ = add(["one"])
+  Disk.restart(0)
+  expect end() == 4128
+}
+
 test "an add that fills the disk leaves nothing behind" {
   create("q", 3)
   Fs.free_bytes = 1000
