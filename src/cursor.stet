@@ -20,6 +20,11 @@ pub fn Cursor.holds(self, id: Position) -> Bool { @held.has(id) }
 pub fn Cursor.lease_next(edit self, turn: Turn) -> Task? {
   claim if succeeds and result is some(task) { task.may_run(turn.header.max_attempts) }
 
+  // The task is as it has just been read from the file, and the kernel has granted the lease.
+  claim if succeeds and result is some(task) {
+    store.was_read(task) and any Turn.try_lease(_, leased) returned true { leased == task }
+  }
+
   if turn.header.retries != @retries {
     (@frontier, @passed, @retries) = (first_position, [], turn.header.retries)
   }

@@ -52,6 +52,14 @@ pub fn Queue.take_next(edit self) -> Handout? {
     }
   }
 
+  // It only raises the counts of unfinished tasks, and changes nothing else about them.
+  claim before Turn.save(_, task) {
+    last Cursor.lease_next(_, _) returned some(found)
+      and not found.is_done
+      and task == Task(found.position, found.size, found.checksum, task.attempts)
+      and task.attempts > found.attempts
+  }
+
   // The new count has been written, and is on the disk.
   claim if succeeds and result is some(handout) {
     any Turn.save(_, task) returned _ {
@@ -102,8 +110,17 @@ pub fn Queue.finish(edit self, id: Position) {
       or any Turn.look_up(_, position) returned :hole { position == id }
   }
 
-  // It never writes a task as unfinished, and all that it writes is on the disk when it returns.
-  claim before Turn.save(_, task) { task.is_done }
+  // The one change that it makes to any task is this task's mark.
+  claim before Turn.save(_, task) {
+    task.is_done
+      and (store.was_read(task)
+        or any Turn.look_up returned :task(found) {
+          task == Task(id, found.size, found.checksum, found.attempts, is_done: true)
+            and found.position == id
+        })
+  }
+
+  // All that it writes is on the disk when it returns.
   claim after io.File.write_at(_, _, _) returned _ {
     if succeeds { io.File.sync returned _ }
   }
@@ -125,6 +142,9 @@ pub fn Queue.finish(edit self, id: Position) {
 
 // Frees the space that was left in use by a process that was killed, or by copying the file.
 pub fn Queue.sweep(self) {
+  // It changes no task.
+  claim before Turn.save(_, task) { task.is_done and store.was_read(task) }
+
   @store.with_turn((edit turn) => {
     turn.drop_unfinished_add()
     reclaim.commit_and_punch(turn, first_position, turn.header.end)

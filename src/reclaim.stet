@@ -24,6 +24,9 @@ pub fn commit_and_punch(turn: Turn, from: Size, to: Size) {
   claim after io.File.sync(_) returned _ { io.File.write_at never called }
   claim if succeeds { io.File.sync returned _ }
 
+  // The only tasks that it writes are ones that it read as done, and it leaves them as they were.
+  claim before Turn.save(_, task) { task.is_done and store.was_read(task) }
+
   stretches = find_spent(turn, from, to)
 
   // If a hole reached the disk before a done mark did, a power cut would bring back a task without
@@ -89,6 +92,14 @@ fn is_spent(block: Block, owners: [Found]) -> Bool {
   claim if any owner in owners { owner is :task(task) and not task.is_done } { not result }
   claim if owners.has(:damage) or owners.has(:nothing) or block.damage.size > 0 { not result }
   claim if block.size < block_size { not result }
+
+  // Any other block is spent.
+  claim if block.size == block_size
+      and block.damage.size == 0
+      and (every task in block.tasks { task.is_done })
+      and (every owner in owners { owner is :hole or (owner is :task(task) and task.is_done) }) {
+    result
+  }
 
   block.size == block_size
     and block.damage.is_empty()

@@ -24,6 +24,12 @@ pub type Found =
   | nothing  // No task starts here.
   | damage
 
+// Whether this very task has been read from the file.
+pub spec fn was_read(task: Task) -> Bool {
+  any Turn.look_up returned :task(found) { found == task }
+    or any Turn.next_block returned some(block) { block.tasks.has(task) }
+}
+
 // Makes an empty queue. It fails if the name is taken.
 pub fn create(path: Path, max_attempts: MaxAttempts) {
   var block = List.filled(block_size, u8(0))
