@@ -19,6 +19,13 @@ pub fn commit_and_punch(turn: Turn, from: Size, to: Size) {
     }
   }
 
+  // Each block that's found to be spent is punched out, unless a punch fails.
+  claim after is_spent(block, _) returned true {
+    if succeeds {
+      Holes.punch failed or was_punched(block.at, block.at + block_size)
+    }
+  }
+
   // Whatever has been written is on the disk before any punch, and before this returns.
   claim before Holes.punch(_, _, _) { io.File.sync returned _ }
   claim after io.File.sync(_) returned _ { io.File.write_at never called }
@@ -33,12 +40,19 @@ pub fn commit_and_punch(turn: Turn, from: Size, to: Size) {
   // its payload.
   turn.commit()
 
-  for stretch in stretches {
+  for index, stretch in stretches {
+    invariant Holes.punch failed
+      or every earlier in stretches[..index] { was_punched(earlier.start, earlier.end) }
+
     // The tasks are done all the same, and the next worker to start tries again.
     turn.punch(stretch.start, stretch.end - stretch.start) catch e {
       Log.line("shrinkq: couldn't give space back to the disk: {e}")
     }
   }
+}
+
+spec fn was_punched(from: Int, to: Int) -> Bool {
+  any Holes.punch(_, start, size) returned _ { start <= from and to <= start + size }
 }
 
 fn find_spent(turn: Turn, from: Size, to: Size) -> List<Stretch> {
@@ -47,6 +61,12 @@ fn find_spent(turn: Turn, from: Size, to: Size) -> List<Stretch> {
       every byte in stretch.start..stretch.end {
         any is_spent(block, _) returned true { block.at <= byte < block.at + block_size }
       }
+    }
+  }
+
+  claim if succeeds {
+    every is_spent(block, _) returned spent {
+      if spent { covers(result, block.at) }
     }
   }
 
@@ -67,6 +87,10 @@ fn find_spent(turn: Turn, from: Size, to: Size) -> List<Stretch> {
       }
     }
 
+    invariant every is_spent(block, _) returned spent {
+      if spent { covers(stretches, block.at) }
+    }
+
     block = turn.next_block(at) else break
     if block.at >= to { break }
 
@@ -81,6 +105,10 @@ fn find_spent(turn: Turn, from: Size, to: Size) -> List<Stretch> {
   }
 
   stretches
+}
+
+spec fn covers(stretches: [Stretch], at: Int) -> Bool {
+  any stretch in stretches { stretch.start <= at and at + block_size <= stretch.end }
 }
 
 // `owners` is what was found at each of `block.owners`.
