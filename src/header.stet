@@ -37,13 +37,18 @@ pub table FormatError | message: Str {
 }
 
 pub fn encode(header: Header) -> [u8; header_size] {
+  claim decode(result) == header
+
   var bytes = [u8(0); header_size]
   bytes[..8].copy_from(magic)
   bytes.store_le64(8, u64(header.end))
   bytes.store_le32(16, header.retries)
   bytes[20] = header.max_attempts
   bytes.store_le32(21, crc.crc32c(0, bytes[..21]))
+  prove bytes.load_le64(8) == u64(header.end)
   bytes.copy_items(0, copy_size, copy_size)
+  prove bytes.load_le64(8) == u64(header.end)
+  prove bytes[..copy_size].load_le64(8) == u64(header.end)
   bytes
 }
 

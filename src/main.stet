@@ -11,12 +11,62 @@ import ./holes { Holes }
 import ./queue { Queue, Refusal, Survey }
 import ./reclaim
 import ./session
-import ./store
-import ./task { MaxAttempts, Position, Status }
+import ./store { Store, Turn }
+import ./task { MaxAttempts, Position, Status, Task }
 import ./worker
 
 // The rules about what may be punched out are on this one function.
 claim never uses Holes.punch except [reclaim.commit_and_punch]
+
+// The file is only cut at the confirmed end that this turn read, and new tasks only go past it.
+claim before io.File.resize(_, size) inside Store.with_turn {
+  last store.read_header returned found and size == found.end
+}
+
+claim before Turn.write_tasks(turn, _) inside Store.with_turn {
+  last store.read_header returned found and turn.header.end == found.end
+}
+
+// That end never moves back, and the limit on attempts stays as it is.
+claim before Turn.commit(turn) inside Store.with_turn {
+  last store.read_header returned found
+    and turn.header.end >= found.end
+    and turn.header.max_attempts == found.max_attempts
+}
+
+// A cell is only saved over that of a task which this turn read.
+claim before Turn.save(_, task) inside Store.with_turn {
+  any Turn.look_up returned :task(found) { may_replace(found, task) }
+    or any Turn.next_block returned some(block) {
+      any found in block.tasks { may_replace(found, task) }
+    }
+}
+
+// Each of these three says which bytes it writes.
+claim never uses io.File.write_at except [Turn.write_tasks, Turn.commit, Turn.save, io.save_new]
+
+// There's no other way to change a file, apart from making a new one.
+claim never uses files except [
+  files.read,
+  io.save_new,
+  io.open_to_write,
+  io.sync_parent,
+  io.File.lock,
+  io.File.unlock,
+  io.File.resize,
+  io.File.write_at,
+  io.File.sync,
+  Disk.lock,
+  Disk.is_locked,
+  Holes,
+  exec.run,
+]
+
+// The task keeps its place and its payload, and if it's done, it stays done.
+spec fn may_replace(found: Task, saved: Task) -> Bool {
+  (saved.position, saved.size, saved.checksum) == (found.position, found.size, found.checksum)
+    and (saved.is_done or not found.is_done)
+}
 
 // A durable work queue in one file, which gives the space of finished tasks back to the disk.
 data Options { file: cli.File, command: Command }

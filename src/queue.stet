@@ -54,10 +54,7 @@ pub fn Queue.take_next(edit self) -> Handout? {
 
   // It only raises the counts of unfinished tasks, and changes nothing else about them.
   claim before Turn.save(_, task) {
-    last Cursor.lease_next(_, _) returned some(found)
-      and not found.is_done
-      and task == Task(found.position, found.size, found.checksum, task.attempts)
-      and task.attempts > found.attempts
+    last Cursor.lease_next(_, _) returned some(found) and is_recount(found, task)
   }
 
   // The new count has been written, and is on the disk.
@@ -74,8 +71,17 @@ pub fn Queue.take_next(edit self) -> Handout? {
   @store.with_turn((edit turn) => next_handout(turn, edit @cursor))
 }
 
+spec fn is_recount(found: Task, saved: Task) -> Bool {
+  not found.is_done
+    and not saved.is_done
+    and saved.attempts > found.attempts
+    and (saved.position, saved.size, saved.checksum) == (found.position, found.size, found.checksum)
+}
+
 fn next_handout(turn: Turn, edit cursor: Cursor) -> Handout? {
   while cursor.lease_next(turn) is some(waiting) {
+    invariant after io.File.write_at(_, _, _) returned _ { io.File.sync returned _ }
+
     if hand_out(turn, waiting) is some(handout) { return handout }
     cursor.release(turn, waiting.position)
   }
@@ -85,6 +91,13 @@ fn next_handout(turn: Turn, edit cursor: Cursor) -> Handout? {
 
 // Returns none if the payload is damaged, and sets the task aside.
 fn hand_out(turn: Turn, waiting: Task) -> Handout? {
+  proved require waiting.may_run(turn.header.max_attempts)
+  claim before Turn.save(_, task) { is_recount(waiting, task) }
+  claim if succeeds { io.File.sync returned _ }
+  claim after io.File.write_at(_, _, _) returned _ {
+    if succeeds { io.File.sync returned _ }
+  }
+
   // The attempt is counted before the payload is even read, since a huge one can kill a worker too.
   var task = copy waiting
   task.count_attempt()

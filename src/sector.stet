@@ -41,6 +41,7 @@ pub fn end_of(position: Position, size: PayloadSize) -> Int {
 // Adds the bytes of a new task that starts at `position`.
 pub fn lay_out(edit out: List<u8>, position: Position, payload: [u8]) {
   require position % cell_size == 0
+  claim out.size == old out.size + end_of(position, payload.size) - position
 
   task = Task(position, payload.size, crc.crc32c(0, payload))
   var laid = min(payload.size, room_after(position))
@@ -48,12 +49,21 @@ pub fn lay_out(edit out: List<u8>, position: Position, payload: [u8]) {
   out.extend(payload[..laid])
 
   var at = position + cell_size + laid
+  spec var continuations = 0
   while laid < payload.size {
+    invariant continuations >= 0
+    invariant laid
+      == min(payload.size, room_after(position) + continuations * bytes_per_continuation)
+    invariant continuations == 0
+      or room_after(position) + (continuations - 1) * bytes_per_continuation < payload.size
+    invariant out.size == old out.size + (1 + continuations) * cell_size + laid
+
     size = min(payload.size - laid, bytes_per_continuation)
     out.extend(cell.encode(:continuation(position, u32(size)), at))
     out.extend(payload[laid..laid + size])
     laid += size
     at += sector_size
+    spec continuations += 1
   }
 
   out.grow_by(payload.size.round_up(cell_size) - payload.size, 0)

@@ -76,6 +76,12 @@ pub fn Store.with_turn<T: Owned, E>(self, action: fn(edit Turn) -> T fails E) ->
 }
 
 fn read_header(file: io.File) -> Header {
+  claim if succeeds {
+    any io.File.read_exact(_, at, _) returned some(bytes) {
+      at == 0 and header.decode(bytes) == result
+    }
+  }
+
   found = header.decode(file.read_exact(0, header_size) else fail FormatError.not_a_queue)
   if file.size() < found.end { fail FormatError.cut_short }
   found
@@ -86,6 +92,15 @@ fn read_header(file: io.File) -> Header {
 // The header is written even if it hasn't changed. If another process's sync failed, what we read
 // may only be in the kernel's cache, and no later sync saves it unless it's written again.
 pub fn Turn.commit(self) {
+  claim before io.File.write_at(_, at, bytes) {
+    at == 0 and bytes.size == header_size and header.decode(bytes) == @header
+  }
+
+  claim if succeeds { io.File.write_at returned _ }
+  claim after io.File.write_at(_, _, _) returned _ {
+    if succeeds { io.File.sync returned _ }
+  }
+
   @file.write_at(0, header.encode(@header))
   @file.sync()
 }
@@ -119,8 +134,13 @@ pub fn Turn.append(edit self, payloads: [[u8]]) -> List<Position> {
 }
 
 fn Turn.write_tasks(self, payloads: [[u8]]) -> (List<Position>, End) {
+  claim before io.File.write_at(_, at, _) { at >= @header.end }
+  claim if succeeds { result.1 >= @header.end }
+
   var positions = List<Position>(), pending = List<u8>(), end = @next_position()
   for index, payload in payloads {
+    invariant end - pending.size >= @header.end
+
     size = PayloadSize.of(payload.size) else fail @file.error(:too_large)
     next = End.of(sector.end_of(end, size)) else fail @file.error(:too_large)
     sector.lay_out(edit pending, end, payload)
@@ -181,10 +201,9 @@ pub fn Turn.payload(self, task: Task) -> List<u8>? {
 
 // Overwrites a task's cell. It's only durable after `commit`.
 pub fn Turn.save(self, task: Task) {
-  claim if succeeds {
-    any io.File.write_at(_, at, bytes) returned _ {
-      at == task.position and bytes.size == cell.cell_size and cell.decode(bytes, at) == :task(task)
-    }
+  claim if succeeds { io.File.write_at returned _ }
+  claim before io.File.write_at(_, at, bytes) {
+    at == task.position and bytes.size == cell.cell_size and cell.decode(bytes, at) == :task(task)
   }
 
   @file.write_at(task.position, cell.encode(:task(task), task.position))
