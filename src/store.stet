@@ -120,6 +120,19 @@ pub fn Turn.announce_retry(edit self) {
 
 // Adds all of the tasks or none, and returns their positions once they're durable.
 pub fn Turn.append(edit self, payloads: [[u8]]) -> List<Position> {
+  // Each task lies between the old end and the new one, which has been committed.
+  claim if succeeds { lie_between(result, payloads, old @header.end, @header.end) }
+  claim if succeeds and payloads.size > 0 {
+    last Turn.commit(turn) returned _ and turn.header.end == @header.end
+  }
+
+  // The end only moves once the tasks are on the disk.
+  claim before Turn.commit(turn) {
+    turn.header.end == old @header.end
+      or (Turn.write_tasks returned _
+        and after Turn.write_tasks returned _ { io.File.sync returned _ })
+  }
+
   if payloads.is_empty() { return [] }
 
   @drop_unfinished_add()
@@ -133,13 +146,27 @@ pub fn Turn.append(edit self, payloads: [[u8]]) -> List<Position> {
   positions
 }
 
+// Each payload has room for its task at its position, and they're in order.
+spec fn lie_between(positions: [Position], payloads: [[u8]], from: Int, to: Int) -> Bool {
+  positions.size == payloads.size and every i in 0..positions.size {
+    next = if i + 1 < positions.size { positions[i + 1] } else { to }
+    from <= positions[i]
+      and positions[i] % cell.cell_size == 0
+      and payloads[i].size < 1 << 48
+      and sector.end_of(positions[i], payloads[i].size) <= next <= to
+  }
+}
+
 fn Turn.write_tasks(self, payloads: [[u8]]) -> (List<Position>, End) {
   claim before io.File.write_at(_, at, _) { at >= @header.end }
-  claim if succeeds { result.1 >= @header.end }
+  claim if succeeds and result is (positions, end) {
+    end >= @header.end and lie_between(positions, payloads, @header.end, end)
+  }
 
   var positions = List<Position>(), pending = List<u8>(), end = @next_position()
   for index, payload in payloads {
     invariant end - pending.size >= @header.end
+    invariant lie_between(positions, payloads[..index], @header.end, end)
 
     size = PayloadSize.of(payload.size) else fail @file.error(:too_large)
     next = End.of(sector.end_of(end, size)) else fail @file.error(:too_large)
