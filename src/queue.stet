@@ -118,10 +118,7 @@ fn hand_out(turn: Turn, waiting: Task) -> Handout? {
 // Marks a task as done, whoever holds it. Once this returns, the task never comes back. It's safe
 // to repeat.
 pub fn Queue.finish(edit self, id: Position) {
-  claim if succeeds {
-    any Turn.save(_, task) returned _ { task.position == id and task.is_done }
-      or any Turn.look_up(_, position) returned :hole { position == id }
-  }
+  claim if succeeds { was_marked_done(id) }
 
   // The one change that it makes to any task is this task's mark.
   claim before Turn.save(_, task) {
@@ -153,6 +150,11 @@ pub fn Queue.finish(edit self, id: Position) {
   })
 }
 
+spec fn was_marked_done(id: Position) -> Bool {
+  any Turn.save(_, task) returned _ { task.position == id and task.is_done }
+    or any Turn.look_up(_, position) returned :hole { position == id }
+}
+
 // Frees the space that was left in use by a process that was killed, or by copying the file.
 pub fn Queue.sweep(self) {
   // It changes no task.
@@ -164,13 +166,28 @@ pub fn Queue.sweep(self) {
   })
 }
 
-// Ends an attempt that failed, and returns what has become of the task. There's nothing to write,
-// since the attempt has been counted.
+// Ends an attempt that failed, which has been counted already, and returns what has become of the
+// task. If that's `done`, the task never comes back.
 pub fn Queue.give_up(edit self, id: Position) -> Status {
+  claim if succeeds and result == :done { was_marked_done(id) }
+
+  // It changes no task, and all that it writes is on the disk when it returns.
+  claim before Turn.save(_, task) { task.is_done and store.was_read(task) }
+  claim after io.File.write_at(_, _, _) returned _ {
+    if succeeds { io.File.sync returned _ }
+  }
+
   if not @cursor.holds(id) { fail Refusal.not_held }
   @store.with_turn((edit turn) => {
     @cursor.release(turn, id)
     task = existing_task(turn, id) else return :done
+
+    // Whoever finished it may have been killed before its sync, or that may have failed.
+    if task.is_done {
+      turn.save(task)
+      turn.commit()
+    }
+
     task.status(turn.header.max_attempts, is_leased: false)
   })
 }

@@ -72,6 +72,25 @@ test "a task that's finished behind its worker's back stays finished" {
   expect worker.next() == "empty"
 }
 
+test "a task that a worker is told is done stays done, even if its mark was never synced" {
+  var worker = queue_of(["a"]), operator = open("q")
+  expect worker.next() == "a 1"
+  Fs.failing_syncs = 1
+  expect operator.finish(4096) fails
+  expect worker.give_up(4096) == :done
+
+  Disk.restart(0)
+  expect open("q").statuses() == []
+}
+
+test "a worker is told that its task is done after that has been punched out" {
+  var worker = queue_of(["a".repeat(5000)]), operator = open("q")
+  _ = worker.next()
+  operator.finish(4096)
+  expect worker.give_up(4096) == :done
+  expect worker.next() == "empty"
+}
+
 test "a worker that has found the queue empty sees later tasks" {
   var worker = queue_of([])
   for payload in ["a", "b".repeat(5000), "c"] {
