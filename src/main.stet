@@ -100,6 +100,10 @@ Create is cli.Cli { max_attempts as "--max-attempts N" }
 type DamageFound { sectors: List<Position> }
 
 fn run(path: Path, command: Command) {
+  // `done` and `retry` only succeed once the queue has confirmed that of the task that was named.
+  claim if succeeds and command is :done(id) { Queue.finish(id: id) returned _ }
+  claim if succeeds and command is :retry(id) { Queue.retry(id: id) returned _ }
+
   match command {
     :create(options) => store.create(path, options.max_attempts)
     :add(tasks, options) => add(queue.open(path), tasks, options)
@@ -124,6 +128,8 @@ fn run(path: Path, command: Command) {
 
 // All of the input is read first, so that a slow producer doesn't hold up the workers.
 fn add(queue: Queue, arguments: [Text], options: Add) {
+  claim before io.with_stdout(_) { Queue.add returned _ }
+
   ids = if not arguments.is_empty() {
     tasks = arguments.map(argument => system.raw_name_bytes(argument))
     queue.add(tasks.map(task => task[..]))
@@ -162,6 +168,8 @@ fn fail_if_damaged(survey: Survey) {
 }
 
 fn main() -> u8 {
+  claim if result == 0 { run never failed }
+
   options = cli.read<Options>("shrinkq") catch e { return cli.report(e) }
   if options.command is :add(tasks, Add { lines: true }) and not tasks.is_empty() {
     return cli.report(cli.invalid("shrinkq", "--lines is for standard input"))

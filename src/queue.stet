@@ -32,6 +32,10 @@ pub fn open(path: Path) -> Queue { Queue { store: store.open(path), cursor: Curs
 
 // Adds all of the tasks or none, and returns their ids once they're durable.
 pub fn Queue.add(self, payloads: [[u8]]) -> List<Position> {
+  claim if succeeds {
+    any Turn.append(_, added) returned ids { added == payloads and ids == result }
+  }
+
   claim after io.File.write_at(_, _, _) returned _ {
     if succeeds { io.File.sync returned _ }
   }
