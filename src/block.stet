@@ -14,8 +14,20 @@ pub data Block {
 pub fn parse(bytes: [u8], at: Position) -> Block {
   claim result.at == at and result.size == bytes.size
 
+  // Every sector is read, and nothing that's found there is left out.
+  claim sector.parse.calls.size == bytes.size.ceil_div(sector_size)
+  claim before sector.parse(part, start) {
+    offset = sector.parse.calls.size * sector_size
+    start == at + offset and part == bytes[offset..min(offset + sector_size, bytes.size)]
+  }
+
+  claim every sector.parse(_, start) returned found { result.includes(found, start) }
+
   var block = Block { at, size: bytes.size }
   for offset in 0..bytes.size by sector_size {
+    invariant sector.parse.calls.size * sector_size == offset
+    invariant every sector.parse(_, start) returned found { block.includes(found, start) }
+
     found = sector.parse(bytes[offset..min(offset + sector_size, bytes.size)], at + offset)
     if found.owner is some(owner) and not block.tasks.any(task => task.position == owner) {
       _ = block.owners.push_unique(owner)
@@ -26,6 +38,14 @@ pub fn parse(bytes: [u8], at: Position) -> Block {
   }
 
   block
+}
+
+spec fn Block.includes(self, found: Sector, at: Position) -> Bool {
+  (every task in found.tasks { @tasks.has(task) })
+    and (if found.owner is some(owner) {
+      @owners.has(owner) or any task in @tasks { task.position == owner }
+    })
+    and (if found.is_damaged { @damage.has(at) })
 }
 
 pub fn start_of(at: Size) -> Size { at - at % block_size }

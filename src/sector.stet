@@ -86,14 +86,29 @@ pub fn gather(task: Task, stored: [u8]) -> List<u8>? {
   if crc.crc32c(0, payload) == task.checksum { payload } else { none }
 }
 
+spec fn has_cell(bytes: [u8], at: Int, task: Task) -> Bool {
+  at <= task.position <= at + bytes.size - cell_size
+    and cell.decode(bytes[task.position - at..], task.position) == :task(task)
+}
+
 // Reads the sector at `at`. The last one in the queue may be short.
 pub fn parse(bytes: [u8], at: Position) -> Sector {
   require at % sector_size == 0, bytes.size <= sector_size, bytes.size % cell_size == 0
+
+  // The tasks that were in a hole are taken for done, so nothing else may pass for one.
+  claim result.is_hole() == every byte in bytes { byte == 0 }
+
+  // Each task that's found has its cell at its position.
+  claim every task in result.tasks { has_cell(bytes, at, task) }
 
   var sector = Sector {}, offset = 0
   if bytes.all(byte => byte == 0) { return sector }
 
   while offset < bytes.size {
+    invariant offset >= 0 and offset % cell_size == 0
+    invariant offset == 0 or not sector.is_hole()
+    invariant every task in sector.tasks { has_cell(bytes, at, task) }
+
     size = match cell.decode(bytes[offset..], at + offset) {
       some(:task(task)) => {
         sector.tasks.push(task)

@@ -201,6 +201,16 @@ fn Turn.read(self, at: Size, size: Size) -> List<u8> {
 
 // Reads the block that has `from` in it or, if that's a hole, the first one after it that isn't.
 pub fn Turn.next_block(self, from: Size) -> Block? {
+  claim if succeeds and result is some(found) {
+    found.at % block_size == 0 and any io.File.read_exact(_, at, _) returned some(bytes) {
+      at == found.at
+        and bytes.size == min(block_size, @header.end - at)
+        and any block.parse(parsed, start) returned made {
+          parsed == bytes and start == at and made == found
+        }
+    }
+  }
+
   if from >= @header.end { return none }
   at = block.start_of(try Holes.next_data(@holes, block.start_of(from)))
   if at >= @header.end { return none }
@@ -210,6 +220,15 @@ pub fn Turn.next_block(self, from: Size) -> Block? {
 // The sector is read from its start, so a position inside a payload can't pass for a task's.
 pub fn Turn.look_up(self, position: Position) -> Found {
   claim if succeeds and result is :task(task) { task.position == position }
+
+  // It only reports a hole if all of that sector, up to the queue's end, was read as zeros.
+  claim if succeeds and result == :hole {
+    any io.File.read_exact(_, at, _) returned some(bytes) {
+      at == position - position % sector_size
+        and bytes.size == min(sector_size, @header.end - at)
+        and every byte in bytes { byte == 0 }
+    }
+  }
 
   if not first_position <= position < @header.end { return :nothing }
 
