@@ -18,6 +18,12 @@ import ./worker
 // The rules about what may be punched out are on this one function.
 claim never uses Holes.punch except [reclaim.commit_and_punch]
 
+// Those rules and the ones below rely on nobody else changing the file during a turn.
+claim before store.read_header(_) inside Store.with_turn { store.holds_lock() }
+claim before io.File.write_at(_, _, _) inside Store.with_turn { store.holds_lock() }
+claim before io.File.resize(_, _) inside Store.with_turn { store.holds_lock() }
+claim before Holes.punch(_, _, _) inside Store.with_turn { store.holds_lock() }
+
 // The file is only cut at the confirmed end that this turn read, and new tasks only go past it.
 claim before io.File.resize(_, size) inside Store.with_turn {
   last store.read_header returned found and size == found.end

@@ -61,6 +61,13 @@ pub fn Queue.take_next(edit self) -> Handout? {
     last Cursor.lease_next(_, _) returned some(found) and is_recount(found, task)
   }
 
+  // The payload is that task's.
+  claim if succeeds and result is some(handout) {
+    any Turn.payload(_, task) returned some(payload) {
+      task.position == handout.id and payload == handout.payload
+    }
+  }
+
   // The new count has been written, and is on the disk.
   claim if succeeds and result is some(handout) {
     any Turn.save(_, task) returned _ {

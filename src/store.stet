@@ -60,6 +60,11 @@ pub fn open(path: Path) -> Store {
   Store { file, holes }
 }
 
+// Whether this turn has taken the file's lock, and still has it.
+pub spec fn holds_lock() -> Bool {
+  (any io.File.lock(shared: is_shared) returned _ { not is_shared }) and io.File.unlock never called
+}
+
 // Waits until no other process is using the file, and keeps them out while `action` runs.
 pub fn Store.with_turn<T: Owned, E>(self, action: fn(edit Turn) -> T fails E) -> T {
   @file.lock()
@@ -262,6 +267,10 @@ pub fn Turn.punch(self, at: Size, size: Size) { Holes.punch(@holes, at, size) }
 //
 // Returns false if another process has the lease. It doesn't tell whether this one has.
 pub fn Turn.try_lease(self, task: Task) -> Bool {
+  claim if succeeds and result {
+    any Disk.lock(_, at, _, mode) returned :done { at == task.position and mode == :exclusive }
+  }
+
   match Disk.lock(@file.handle, task.position, stored_size(task), :exclusive) {
     :done => true
     :failed(:busy) => false
