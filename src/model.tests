@@ -128,3 +128,24 @@ test "the queue agrees with a plain list" (lengths: [Length; 4], steps: Steps) {
     world.compare()
   }
 }
+
+// The steps above seldom leave several tasks in hand at once. These do little else.
+type Move = take_first | take_second | fail_first | fail_second | retry_oldest
+
+test "two busy workers get their tasks in the plain list's order" (moves: [Move; 40]) {
+  store.create("q", max_attempts)
+  var world = World { workers: [queue.open("q"), queue.open("q")] }
+  for _ in 0..8 { world.apply(:add(:empty)) }
+  for move in moves {
+    world.apply(match move {
+      :take_first => :next(0)
+      :take_second => :next(1)
+      :fail_first => :give_up(0)
+      :fail_second => :give_up(1)
+      :retry_oldest =>
+        :retry(u8(world.tasks.find_where(task => task.status() == :set_aside) else 0))
+    })
+  }
+
+  world.compare()
+}

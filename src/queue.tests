@@ -1,8 +1,8 @@
-import system { FakeDisk }
+import system { FakeDisk, FakeLog }
 import ./fakes { FakeHoles }
 import ./holes { Holes }
 
-with Fs, Disk, FileInfo, FileControl = FakeDisk.new(), Holes = FakeHoles.new()
+with Fs, Disk, FileInfo, FileControl = FakeDisk.new(), Holes = FakeHoles.new(), Log = FakeLog.new()
 
 fn queue_of(payloads: [[u8]]) -> Queue {
   store.create("q", 3)
@@ -62,6 +62,51 @@ test "a task is one worker's until that worker is gone" {
 
   _ = take first
   expect [second.next(), second.next()] == ["a 2", "c 1"]
+}
+
+test "a worker keeps an eye on another's task, however often it has gone past it" {
+  var first = queue_of(["a", "b", "c", "d"]), second = open("q")
+  expect [first.next(), second.next(), second.next()] == ["a 1", "b 1", "c 1"]
+  _ = first.give_up(4096)
+  expect [second.next(), second.next()] == ["a 2", "d 1"]
+}
+
+test "tasks that failed go out oldest first, in whatever order they failed" {
+  var worker = queue_of(["a", "b", "c"])
+  for _ in 0..3 { _ = worker.next() }
+  for id in [4128, 4160, 4096] { _ = worker.give_up(id) }
+  expect [worker.next(), worker.next(), worker.next()] == ["a 2", "b 2", "c 2"]
+}
+
+test "finishing a task ends its lease" {
+  var worker = queue_of(["a"])
+  _ = worker.next()
+  worker.finish(4096)
+  expect worker.give_up(4096) fails Refusal.not_held
+  expect Disk.is_locked(io.open("q").handle, 4096, 32) == :unlocked
+}
+
+test "a task with a damaged payload isn't held, so a running worker can be given it again" {
+  var worker = queue_of(["a"])
+  Fs.files["q"][4112] = 'b'
+  expect worker.next() == "empty"
+
+  Fs.files["q"][4112] = 'a'
+  open("q").retry(4096)
+  expect worker.next() == "a 1"
+}
+
+test "a lock that fails isn't taken for an answer" {
+  var worker = queue_of(["a"])
+  Disk.lock.answer_next(:failed(:other))
+  expect open("q").next() fails io.Error { reason: :other, .. }
+
+  expect worker.next() == "a 1"
+  Disk.is_locked.answer_next(:failed(:other))
+  expect open("q").survey() fails io.Error { reason: :other, .. }
+
+  Disk.lock.answer_next(:failed(:other))
+  expect worker.give_up(4096) fails io.Error { reason: :other, .. }
 }
 
 test "a task that's finished behind its worker's back stays finished" {
@@ -139,4 +184,14 @@ test "retried tasks go before a newer one that fails meanwhile" {
   expect worker.next() == "a 1"
   _ = worker.give_up(4160)
   expect [worker.next(), worker.next(), worker.next()] == ["b 1", "c 2", "empty"]
+}
+
+test "a retried task goes before a newer one that had already failed" {
+  var worker = queue_of(["a", "b"])
+  for _ in 0..4 {
+    _ = worker.give_up((worker.take_next() else panic("a or b is waiting")).id)
+  }
+
+  open("q").retry(4096)
+  expect [worker.next(), worker.next(), worker.next()] == ["a 1", "b 2", "empty"]
 }

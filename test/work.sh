@@ -77,3 +77,14 @@ for job in 'kill -9 $$' 'sleep 60 & kill -9 $$'; do
     "task 4096 was killed by signal 9 on attempt 1, so it's set aside"
   "$PROGRAM" crashes show 4096 | cmp - large
 done
+
+echo "workers that run at the same time never get the same task"
+"$PROGRAM" shared create
+seq 200 | "$PROGRAM" shared add --lines > ids
+workers=
+for _ in 1 2 3 4; do
+  "$PROGRAM" shared work --until-empty sh -c 'echo "$SHRINKQ_ID" >> ran; sleep 0.01' &
+  workers="$workers $!"
+done
+for worker in $workers; do wait "$worker"; done
+sort -n ran | cmp - ids
