@@ -29,3 +29,12 @@ test "a write that stops partway leaves the old header or the new one" (was: Hea
     expect found == was or found == now
   }
 }
+
+test "a header with a good checksum is refused if its values are impossible" {
+  var bytes = encode(Header { max_attempts: 3 })
+  (end, max_attempts) = each((u64(0), u8(3)), (u64(4097), u8(3)), (u64(4096), u8(0)))
+  bytes.store_le64(8, end)
+  bytes[20] = max_attempts
+  bytes.store_le32(21, crc.crc32c(0, bytes[..21]))
+  expect decode(concat([bytes[..25], bytes[..25]])) fails FormatError.damaged_header
+}

@@ -70,6 +70,11 @@ fn find_spent(turn: Turn, from: Size, to: Size) -> List<Stretch> {
     }
   }
 
+  // The mark of each task that has bytes in a spent block is written again, to be synced.
+  claim after is_spent(block, owners) returned true {
+    if succeeds { were_saved(block, owners) }
+  }
+
   // A block is judged as it was read, along with each task that runs into it.
   claim before is_spent(block, owners) {
     last Turn.next_block(_, _) returned found and found == block and every i in 0..owners.size {
@@ -111,6 +116,12 @@ spec fn covers(stretches: [Stretch], at: Int) -> Bool {
   any stretch in stretches { stretch.start <= at and at + block_size <= stretch.end }
 }
 
+spec fn were_saved(block: Block, owners: [Found]) -> Bool {
+  (every task in block.tasks { Turn.save(task: task) returned _ }) and every owner in owners {
+    if owner is :task(task) { Turn.save(task: task) returned _ }
+  }
+}
+
 // `owners` is what was found at each of `block.owners`.
 fn is_spent(block: Block, owners: [Found]) -> Bool {
   proved require owners.size == block.owners.size
@@ -146,6 +157,8 @@ fn is_finished(owner: Found) -> Bool {
 // A done mark whose sync failed in another process still reads back, but no later sync saves it
 // unless it's written again.
 fn save_marks_again(turn: Turn, block: Block, owners: [Found]) {
+  claim if succeeds { were_saved(block, owners) }
+
   for task in block.tasks { turn.save(task) }
   for owner in owners {
     if owner is :task(task) { turn.save(task) }

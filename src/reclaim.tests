@@ -77,3 +77,39 @@ test "a done mark whose sync failed is saved before its task is punched out" {
   expect picture() == "#.#"
   expect queue.open("q").payload(ids[1]) fails queue.Refusal.already_done
 }
+
+test "a punch that is torn by a power cut never brings back a task whose sync failed" {
+  (made, ids) = queue_of([3968])
+  var worker = made
+  Fs.failing_syncs = 1
+  expect worker.finish(ids[0]) fails
+
+  queue.open("q").sweep()
+  Disk.restart(each(0..20))
+  expect queue.open("q").survey().unfinished.is_empty()
+}
+
+test "a block is kept if the task that runs into it can't be read" {
+  (made, ids) = queue_of([10_000, 5000])
+  var worker = made
+  Fs.files["q"][ids[0] + 2] ^= 1
+  worker.finish(ids[1])
+  worker.sweep()
+  expect picture() == "####"
+
+  Fs.files["q"][ids[0] + 2] ^= 1
+  expect worker.payload(ids[0]) == List.filled(10_000, u8('x'))
+}
+
+test "what an unfinished add left is never offered, and a sweep frees it" {
+  (made, ids) = queue_of([3968])
+  var worker = made
+  worker.finish(ids[0])
+  Fs.failing_syncs = 1
+  expect worker.add(["x".repeat(9000)]) fails
+  expect picture() == ".###"
+  expect queue.open("q").survey().unfinished.is_empty()
+
+  queue.open("q").sweep()
+  expect picture() == "."
+}

@@ -66,3 +66,10 @@ test "damage is noticed, and the tasks before it are still found" {
   expect sector.is_damaged and sector.tasks.map(task => task.position) == [0]
   expect gather(sector.tasks[0], file[..32]) is none
 }
+
+test "a continuation is damage unless it starts its sector, and its owner comes earlier" {
+  expect parse(cell.encode(:continuation(512, 0), 512), 512) == Sector { is_damaged: true }
+
+  twice = concat([cell.encode(:continuation(16, 0), 512), cell.encode(:continuation(0, 0), 528)])
+  expect parse(twice, 512) == Sector { owner: 16, is_damaged: true }
+}

@@ -58,6 +58,19 @@ test "a task is found at its position, and nowhere else" {
   })
 }
 
+test "nothing past the confirmed end is read" {
+  create("q", 3)
+  _ = add([List.filled(3968, u8(7)), "two"])
+  Fs.files["q"][..header_size].copy_from(header.encode(Header { max_attempts: 3, end: 4608 }))
+  open("q").with_turn((edit turn) => {
+    expect turn.look_up(8192) == :nothing
+    expect turn.look_up(4096) is :task(task) and turn.payload(task) is none
+
+    Holes.punch(Descriptor { number: 0 }, 4096, 4096)
+    expect turn.next_block(4096) is none
+  })
+}
+
 test "a scan jumps over a hole" {
   create("q", 3)
   _ = add([List.filled(20_000, u8(7)), "two"])
