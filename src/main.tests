@@ -186,7 +186,7 @@ test "a program that can't be started ends the worker" {
   })
 }
 
-test "an idle worker picks up new tasks, and finishes the running one at SIGTERM" {
+test "an idle worker picks up new tasks, and finishes the running one at SIGTERM or Ctrl-C" {
   with_queue(() => {
     Exec.register("job", Script { steps: [:read_to_end, :sleep(10s)] })
     process = start_command("q work job")
@@ -195,8 +195,9 @@ test "an idle worker picks up new tasks, and finishes the running one at SIGTERM
     _ = tasks.sleep(1s)
     expect run_command("q list") == prints("4096 running 1 3\n4128 waiting 0 3\n")
 
-    process.signal(:term)
-    expect process.wait_for_exit(1m) == 143
+    is_ctrl_c = each(false, true)
+    process.signal(if is_ctrl_c { :int } else { :term })
+    expect process.wait_for_exit(1m) == if is_ctrl_c { 130 } else { 143 }
     expect run_command("q list") == prints("4128 waiting 0 3\n")
   })
 }

@@ -88,3 +88,9 @@ for _ in 1 2 3 4; do
 done
 for worker in $workers; do wait "$worker"; done
 sort -n ran | cmp - ids
+
+echo "a program isn't left a descriptor of the queue, through which it could hold a lease or write"
+"$PROGRAM" shared add one > /dev/null
+"$PROGRAM" shared work --until-empty sh -c 'ls -l /proc/$$/fd' > descriptors
+grep -q '/descriptors$' descriptors
+expect "$(grep '/shared$' descriptors)" ""

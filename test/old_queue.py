@@ -1,0 +1,42 @@
+#!/usr/bin/env python3
+"""Runs $PROGRAM on a queue that has had a terabyte of tasks, which is too much to read through."""
+import os
+import struct
+import subprocess
+
+PROGRAM = os.environ["PROGRAM"]
+END = 1 << 40
+
+
+def run(*arguments, input=""):
+    command = [PROGRAM, "q", *arguments]
+    return subprocess.run(command, input=input, stdout=subprocess.PIPE, text=True, check=True,
+                          timeout=30).stdout
+
+
+def crc32c(data):
+    crc = 0xFFFFFFFF
+    for byte in data:
+        crc ^= byte
+        for _ in range(8):
+            crc = (crc >> 1) ^ (0x82F63B78 if crc & 1 else 0)
+    return crc ^ 0xFFFFFFFF
+
+
+# One task fills the first block after the header's, and all from there to the end is a hole.
+oldest, newest = "a" * 3968, "b" * 10_000
+run("create")
+assert run("add", oldest) == "4096\n"
+header = struct.pack("<8sQIB", b"SHRINKQ1", END, 0, 3)
+with open("q", "r+b") as file:
+    file.write((header + struct.pack("<I", crc32c(header))) * 2)
+    file.truncate(END)
+
+assert run("add", newest) == f"{END}\n"
+assert run("list") == f"4096 waiting 0 3968\n{END} waiting 0 10000\n"
+assert (run("session", input=f"take\ntake\ndone {END}\ntake\n")
+        == f"task 4096 1 3968\n{oldest}\ntask {END} 1 10000\n{newest}\ndone\nempty\n")
+assert run("show", "4096") == oldest
+with open("q", "rb") as file:
+    assert os.lseek(file.fileno(), 8192, os.SEEK_DATA) == END + 8192
+os.remove("q")
