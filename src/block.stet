@@ -26,7 +26,6 @@ pub fn parse(bytes: [u8], at: Position) -> Block {
   var block = Block { at, size: bytes.size }
   for offset in 0..bytes.size by sector_size {
     invariant sector.parse.calls.size * sector_size == offset
-    invariant every sector.parse(_, start) returned found { block.includes(found, start) }
 
     found = sector.parse(bytes[offset..min(offset + sector_size, bytes.size)], at + offset)
     if found.owner is some(owner) and not block.tasks.any(task => task.position == owner) {

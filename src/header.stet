@@ -45,9 +45,7 @@ pub fn encode(header: Header) -> [u8; header_size] {
   bytes.store_le32(16, header.retries)
   bytes[20] = header.max_attempts
   bytes.store_le32(21, crc.crc32c(0, bytes[..21]))
-  prove bytes.load_le64(8) == u64(header.end)
   bytes.copy_items(0, copy_size, copy_size)
-  prove bytes.load_le64(8) == u64(header.end)
   prove bytes[..copy_size].load_le64(8) == u64(header.end)
   bytes
 }

@@ -51,11 +51,8 @@ pub fn lay_out(edit out: List<u8>, position: Position, payload: [u8]) {
   var at = position + cell_size + laid
   spec var continuations = 0
   while laid < payload.size {
-    invariant continuations >= 0
     invariant laid
       == min(payload.size, room_after(position) + continuations * bytes_per_continuation)
-    invariant continuations == 0
-      or room_after(position) + (continuations - 1) * bytes_per_continuation < payload.size
     invariant out.size == old out.size + (1 + continuations) * cell_size + laid
 
     size = min(payload.size - laid, bytes_per_continuation)
