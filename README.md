@@ -73,18 +73,49 @@ sector whole or not at all. The file's length only grows, by a little over what'
 can take about 16 TiB in its lifetime on ext4. Adding or running a task takes memory of twice its size.
 
 ## What's proved
-- Only one function punches holes. Every byte that it punches is in a whole, undamaged block in which
-  each task that was found is done, including one that runs in from an earlier block. It syncs all
-  that it has written first. Finding a block's tasks is only tested.
-- Before `done` is confirmed, the task's mark has been written and synced, unless it's in a hole
-  already. A task that was read as done isn't handed out, and no change to it makes it unfinished.
-- Before a task is handed out, a count one higher than the one that was read has been written and
-  synced. That count is never over the queue's limit.
-- A task's cell reads back as it was written, and all that `add` writes is synced before it's
-  confirmed.
+The proofs are about the calls that one process makes, given what it reads. They take it that the
+kernel's locks and syncs work, and that nothing else writes the file, not even a task's program.
+
+- **Changing the file.** A queue is only written, cut or punched while its lock is held. It's only cut
+  at the confirmed end, which never moves back. Each write goes past that end, or replaces the header,
+  or replaces the cell of a task that was just read. That task keeps its size and checksum, and stays
+  done if it was done. The limit on attempts never changes.
+- **Adding.** The new tasks' positions are in order between the old end and the new one, with room for
+  each payload. The end only moves once what was written is synced, and ids are only printed once the
+  new end is synced too. That the payloads are in those bytes, and that the right ids are printed, is
+  only tested.
+- **Handing out.** The task was just read as unfinished, and an exclusive lock at its position was
+  granted. A count one higher than the one that was read has been written and synced, and it's never
+  over the queue's limit. Taking a task only ever raises counts, and marks nothing as done.
+- **Finishing.** Before a task is confirmed as done, its mark has been written and synced, unless its
+  sector read as all zeros. No other task is changed by that, and none by a sweep or by `fail`.
+- **Retrying.** It only clears the count of the task that was named, which was unfinished and had no
+  attempts left. That comes after the call that tells running workers, and is synced before it's
+  confirmed. That they then find the task is only tested.
+- **Punching.** Every byte that's punched is in a whole, undamaged block in which each task that was
+  found is done, including one that runs in from an earlier block. Their marks are written again and
+  synced first. Each such block that's looked at is punched, unless a call fails. A block's tasks are
+  all those that were found in any of its sectors. Finding every task in a sector, and looking at
+  every block that may have become free, are only tested.
+- **Workers.** A program is started at most once for each handout, with that task's payload as its
+  input. The task is finished if the program exits with 0 and the worker doesn't fail, and in no other
+  case.
+- **Sessions and commands.** A session only finishes a task that a `done` request names. It only
+  answers `done`, or sends a task, once the queue has confirmed that task or handed it out. The
+  commands `done` and `retry` only succeed once the queue has confirmed them. Reading a request, and
+  the wording of a reply, are only tested.
+- **The format.** A task's cell and the header read back as they were written. Opening a queue syncs
+  the folder that its path names, and gives src/holes.c the device and inode of the file it opened.
 
 ## What's only tested
-The order of tasks, the locks, that payloads read back, that every finished block is given back,
-recovery after a kill or a power cut, the commands and the C code. The tests compare two workers with
-a plain list, cut the power or fail the disk at each change on a simulated disk, and kill real workers
-at random on a real file. Checksums are checked at run time.
+Besides what's named above: the order of tasks, that a task stays with one worker until its lease
+ends, that a valid request is accepted, recovery after a kill or a power cut, and the C code.
+
+The tests compare two workers with a plain list, and cut the power or fail the disk at each change on
+a simulated disk. The scripts in test/ run the built program on real files. They kill workers at
+random, crash their programs, put a fault in each system call of src/holes.c, and skip a terabyte of
+holes.
+
+## What's checked at run time
+The checksums of the header, of each cell and of each payload, and that src/holes.c has opened the
+same file as the rest of the program.
