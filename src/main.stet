@@ -135,6 +135,7 @@ fn run(path: Path, command: Command) {
 // All of the input is read first, so that a slow producer doesn't hold up the workers.
 fn add(queue: Queue, arguments: [Text], options: Add) {
   claim before io.with_stdout(_) { Queue.add returned _ }
+  claim never uses Stdout except [io.with_stdout]
 
   ids = if not arguments.is_empty() {
     tasks = arguments.map(argument => system.raw_name_bytes(argument))
@@ -175,6 +176,7 @@ fn fail_if_damaged(survey: Survey) {
 
 fn main() -> u8 {
   claim if result == 0 { run never failed }
+  claim if result == 0 { run returned _ or cli.report called }
 
   options = cli.read<Options>("shrinkq") catch e { return cli.report(e) }
   if options.command is :add(tasks, Add { lines: true }) and not tasks.is_empty() {
