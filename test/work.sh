@@ -45,6 +45,19 @@ expect "$("$PROGRAM" q show "$poison")" poison
 expect "$(stat -c %s q)" "$size"
 [ "$(du -k q | cut -f1)" -le 16 ] || { echo "still in use: $(du -k q)"; exit 1; }
 
+echo "a program whose worker is killed never takes a part of its task for the whole"
+"$PROGRAM" orphan create
+"$PROGRAM" orphan add < large > /dev/null
+
+# The program outlives its worker by a moment. This script reads its input as it would then.
+"$PROGRAM" orphan work --until-empty sh -c 'echo $$ > reader; exec sleep 60' &
+eventually test -s reader
+{
+  kill -9 $!
+  wait $! || expect $? 137
+  cmp - large
+} < "/proc/$(cat reader)/fd/0"
+
 echo "a copy that has lost its holes gets them back"
 cp --sparse=never q copy
 "$PROGRAM" copy work --until-empty false
