@@ -41,6 +41,11 @@ fn run_next(edit queue: Queue, command: Command) -> Bool {
       and options.env == variables_for(task)
   }
 
+  // Its input isn't a stream that this worker feeds, which would end early if the worker died.
+  claim before exec.run(_, options, input: input) {
+    input is none and options.input is :inherit | :file(_, _)
+  }
+
   // That task is finished if its program exits with 0, and nothing else is ever finished.
   claim before Queue.finish(_, id) {
     last Queue.take_next(_) returned some(task) and id == task.id and has_program_succeeded()
