@@ -67,6 +67,7 @@ empty
 - A worker holds a task by a lock on its bytes, which the kernel drops if the worker dies. A task with
   no attempts left and no lock is set aside.
 - `fallocate` and `SEEK_DATA` are called from src/holes.c, which runs inside the program.
+- A program's input is a file in memory (src/input.c), so it's whole even if the worker is killed.
 
 It needs a local file system that punches holes of 4 KiB, such as ext4, and a disk that writes a
 sector whole or not at all. The file's length only grows, by a little over what's added, so a queue

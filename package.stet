@@ -9,3 +9,6 @@ limits src/main.stet
 // A sandbox can only be granted a folder, and would create a mistyped queue name as one. Running in
 // the program itself also means that no punch outlives a worker that is killed.
 foreign src/holes trusted
+
+// This changes the program's own standard input.
+foreign src/input trusted

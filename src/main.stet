@@ -8,6 +8,7 @@ import system
 import unix
 import ./header { FormatError }
 import ./holes { Holes }
+import ./input { Input }
 import ./queue { Queue, Refusal, Survey }
 import ./reclaim
 import ./session
@@ -65,6 +66,7 @@ claim never uses files except [
   Disk.lock,
   Disk.is_locked,
   Holes,
+  Input,
   exec.run,
 ]
 

@@ -1,5 +1,6 @@
 // These tests run the real main on a simulated machine.
 import exec { Script }
+import glue
 import tasks
 import server/scenarios {
   CommandResult, check_all_or_nothing, check_concurrent, read_file_bytes, run_command,
@@ -7,8 +8,16 @@ import server/scenarios {
 }
 import ./fakes { FakeHoles }
 import ./holes { Holes }
+import ./input { Input }
 
-with scenarios, Holes = FakeHoles.new()
+// test/work.sh checks what real programs read.
+shared type FakeInput {}
+
+FakeInput is Input {
+  fn set(self, _contents: [u8]) fails glue.LibraryError {}
+}
+
+with scenarios, Holes = FakeHoles.new(), Input = FakeInput {}
 
 fn with_queue(scene: fn()) {
   scenarios.run(main, autostart: false, () => {
@@ -148,6 +157,7 @@ test "a worker finishes the tasks whose program succeeds" {
     _ = run_command("q add one two")
     expect run_command("q work --until-empty job --flag") == prints("")
     expect Exec.calls == [["job", "--flag"], ["job", "--flag"]]
+    expect Input.set.calls.map(call => call.args.contents.utf8_lossy()) == ["one", "", "two", ""]
     expect run_command("q list") == prints("")
   })
 }

@@ -3,6 +3,7 @@ import exec
 import sockets
 import system
 import tasks
+import ./input { Input }
 import ./queue { Handout, Queue }
 
 // How long an idle worker waits before it looks for new tasks, or for those of a worker that died.
@@ -35,16 +36,15 @@ pub fn run(edit queue: Queue, program: Setting, arguments: [Text], until_empty: 
 fn run_next(edit queue: Queue, command: Command) -> Bool {
   // The program is started at most once, and only on the task that was just handed out.
   claim exec.run.calls.size <= 1
-  claim before exec.run(_, options, input: input) {
+  claim before exec.run(_, options) {
     last Queue.take_next(_) returned some(task)
-      and input == task.payload
+      and last Input.set(contents) returned _
+      and contents == task.payload
       and options.env == variables_for(task)
   }
 
   // Its input isn't a stream that this worker feeds, which would end early if the worker died.
-  claim before exec.run(_, options, input: input) {
-    input is none and options.input is :inherit | :file(_, _)
-  }
+  claim before exec.run(_, options, input: fed) { fed is none and options.input is :inherit }
 
   // That task is finished if its program exits with 0, and nothing else is ever finished.
   claim before Queue.finish(_, id) {
@@ -63,6 +63,7 @@ fn run_next(edit queue: Queue, command: Command) -> Bool {
     Log.line("shrinkq: {system.unquoted_line(report)}")
   }
 
+  Input.set([])  // An idle worker doesn't keep its last task in memory.
   true
 }
 
@@ -80,7 +81,9 @@ fn variables_for(task: Handout) -> List<exec.Variable> {
 }
 
 fn attempt(command: Command, task: Handout) -> exec.ExitStatus {
+  Input.set(task.payload)
   options = exec.Start {
+    input: :inherit,
     output: :inherit,
     error: :inherit,
     env: variables_for(task),
@@ -90,7 +93,7 @@ fn attempt(command: Command, task: Handout) -> exec.ExitStatus {
     group: :tree(0s),
   }
 
-  exec.run(command, options, input: task.payload).status catch e {
+  exec.run(command, options).status catch e {
     // The run also fails if the program left a process behind, but its own status still decides.
     status = e.result.status
     if status is :exited(_) | :killed(_) | :needs_terminal { status } else { fail e }

@@ -58,6 +58,21 @@ eventually test -s reader
   cmp - large
 } < "/proc/$(cat reader)/fd/0"
 
+echo "each program gets just its own task, whatever the worker's own input is"
+"$PROGRAM" inputs create
+job='printf %s "[$(cat /dev/stdin)]"'
+"$PROGRAM" inputs add longest "" short > /dev/null
+expect "$("$PROGRAM" inputs work --until-empty sh -c "$job" < large)" "[longest][][short]"
+"$PROGRAM" inputs add longest "" short > /dev/null
+expect "$("$PROGRAM" inputs work --until-empty sh -c "$job" <&-)" "[longest][][short]"
+
+echo "a program isn't started if only a part of its input can be written"
+id=$("$PROGRAM" inputs add < large)
+expect "$(ulimit -f 1000; "$PROGRAM" inputs work --until-empty echo ran 2>&1 || echo "exit $?")" \
+  "shrinkq: inputs: couldn't make the program's input: File too large
+exit 1"
+expect "$("$PROGRAM" inputs list)" "$id waiting 1 5000000"
+
 echo "a copy that has lost its holes gets them back"
 cp --sparse=never q copy
 "$PROGRAM" copy work --until-empty false
