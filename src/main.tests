@@ -4,7 +4,7 @@ import glue
 import tasks
 import server/scenarios {
   CommandResult, check_all_or_nothing, check_concurrent, read_file_bytes, run_command,
-  start_command, write_file,
+  set_disk_fault, start_command, write_file,
 }
 import ./fakes { FakeHoles }
 import ./holes { Holes }
@@ -209,6 +209,21 @@ test "an idle worker picks up new tasks, and finishes the running one at SIGTERM
     process.signal(if is_ctrl_c { :int } else { :term })
     expect process.wait_for_exit(1m) == if is_ctrl_c { 130 } else { 143 }
     expect run_command("q list") == prints("4128 waiting 0 3\n")
+  })
+}
+
+test "a worker that's waiting for a slow add starts no task after SIGTERM" {
+  with_queue(() => {
+    Exec.register("job", Script {})
+    process = start_command("q work job")
+    _ = tasks.sleep(1s)
+    set_disk_fault(:slow(2s))
+    producer = start_command("q add one")
+    _ = tasks.sleep(3s)
+    process.signal(:term)
+
+    expect process.wait_for_exit(1m) == 143 and producer.wait_for_exit(1m) == 0
+    expect run_command("q list") == prints("4096 waiting 0 3\n")
   })
 }
 
