@@ -6,6 +6,7 @@ import server/scenarios {
   CommandResult, check_all_or_nothing, check_concurrent, read_file_bytes, run_command,
   set_disk_fault, start_command, write_file,
 }
+import ./block
 import ./fakes { FakeHoles }
 import ./holes { Holes }
 import ./input { Input }
@@ -224,6 +225,36 @@ test "a worker that's waiting for a slow add starts no task after SIGTERM" {
 
     expect process.wait_for_exit(1m) == 143 and producer.wait_for_exit(1m) == 0
     expect run_command("q list") == prints("4096 waiting 0 3\n")
+  })
+}
+
+// Reads the counts straight from the file, even during another process's turn.
+fn attempts_counted() -> Int {
+  bytes = read_file_bytes("q") else panic("the queue was created")
+  block.parse(bytes[4096..], 4096).tasks.sum(task => Int(task.attempts))
+}
+
+test "whenever SIGTERM comes, a worker finishes the attempt that it has counted, and no other" {
+  with_queue(() => {
+    Exec.register("job", Script { steps: [:sleep(1s)] })
+    process = start_command("q work job")
+    _ = tasks.sleep(1s)
+
+    // The producers hold the file while the worker wants to take a task, and to finish one.
+    set_disk_fault(:slow(1s))
+    var producers = List<scenarios.HostProcess>()
+    for step in 0..each(1..30) {
+      if step == 0 or step == 11 { producers.push(start_command("q add one two")) }
+      _ = tasks.sleep(430ms)
+    }
+
+    counted = attempts_counted()
+    process.signal(:term)
+    expect process.wait_for_exit(1m) == 143 and process.stderr() == ""
+    for producer in producers { expect producer.wait_for_exit(1m) == 0 }
+
+    expect attempts_counted() == counted and Exec.calls.size == counted
+    expect run_command("q list").stdout.lines().size == 2 * producers.size - counted
   })
 }
 
