@@ -1,6 +1,7 @@
 // The queue's operations. Each takes one turn at the file. After any failure but a Refusal, drop
 // the Queue, which ends its leases.
 import io
+import tasks
 import ./cursor { Cursor }
 import ./header { first_position }
 import ./reclaim
@@ -44,7 +45,7 @@ pub fn Queue.add(self, payloads: [[u8]]) -> List<Position> {
 }
 
 // Hands out the oldest waiting task. No other worker gets it until this one finishes it, gives it
-// up or ends.
+// up or ends. A cancel only stops this while it's waiting for its turn, so it costs no attempt.
 pub fn Queue.take_next(edit self) -> Handout? {
   // The task was unfinished and had attempts left, and this attempt is one more than it had used.
   claim if succeeds and result is some(handout) {
@@ -79,7 +80,7 @@ pub fn Queue.take_next(edit self) -> Handout? {
     if succeeds { io.File.sync returned _ }
   }
 
-  @store.with_turn((edit turn) => next_handout(turn, edit @cursor))
+  @store.with_turn((edit turn) => tasks.uncanceled(forever, () => next_handout(turn, edit @cursor)))
 }
 
 spec fn is_recount(found: Task, saved: Task) -> Bool {

@@ -1,5 +1,6 @@
 // Runs a program on each task in turn. For several at once, start several workers.
 import exec
+import io
 import sockets
 import system
 import tasks
@@ -22,7 +23,7 @@ pub fn run(edit queue: Queue, program: Setting, arguments: [Text], until_empty: 
 
   (_, received) = sockets.until_signal([:term, :int], forever, () => {
     while not tasks.is_canceled() {
-      if tasks.uncanceled(forever, () => run_next(edit queue, command)) { continue }
+      if run_next(edit queue, command) { continue }
       if until_empty { break }
       _ = tasks.sleep(poll_interval)
     }
@@ -31,8 +32,8 @@ pub fn run(edit queue: Queue, program: Setting, arguments: [Text], until_empty: 
   if received is some(signal) { Signals.exit_with_signal(signal) }
 }
 
-// Returns false if no task is waiting. It fails if the program can't be started, and that ends the
-// worker, so a mistyped name doesn't get the whole queue set aside.
+// Returns false if no task is waiting, or a signal came first. It fails if the program can't be
+// started, and that ends the worker, so a mistyped name doesn't get the whole queue set aside.
 fn run_next(edit queue: Queue, command: Command) -> Bool {
   // The program is started at most once, and only on the task that was just handed out.
   claim exec.run.calls.size <= 1
@@ -53,7 +54,13 @@ fn run_next(edit queue: Queue, command: Command) -> Bool {
 
   claim if succeeds { not has_program_succeeded() or Queue.finish returned _ }
 
-  task = queue.take_next() else return false
+  taken = queue.take_next() catch io.Error { reason: :canceled, .. } { return false }
+  task = taken else return false
+  tasks.uncanceled(forever, () => run_task(edit queue, command, task))
+  true
+}
+
+fn run_task(edit queue: Queue, command: Command, task: Handout) {
   status = attempt(command, task)
   if status is :exited(0) {
     queue.finish(task.id)
@@ -64,7 +71,6 @@ fn run_next(edit queue: Queue, command: Command) -> Bool {
   }
 
   Input.set([])  // An idle worker doesn't keep its last task in memory.
-  true
 }
 
 // A run that fails still has the program's status, as `attempt` explains.
