@@ -28,6 +28,16 @@ test "a queue keeps its tasks under a name that wasn't durable when they were ad
   expect end() == 4128
 }
 
+test "a queue that's opened through a link keeps the name that the link leads to" {
+  io.make_folders("data")
+  create("data/old", 3)
+  file_details.make_symlink("data/new", "q")
+  io.rename("data/old", "data/new", durable: false)
+  _ = add(["one"])
+  Disk.restart(0)
+  expect end() == 4128
+}
+
 test "an add that fills the disk leaves nothing behind" {
   create("q", 3)
   Fs.free_bytes = 1000
