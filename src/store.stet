@@ -52,8 +52,11 @@ pub fn open(path: Path) -> Store {
 
   file = io.open_to_write(path, create: false)
 
-  // Whoever made or renamed the file may have been killed before its name was durable.
+  // Whoever made or renamed the file may have been killed before its name was durable. If `path`
+  // is a link, that goes for the name that it leads to as well.
   io.sync_parent(path)
+  target = file_details.resolve_link(path)
+  if target.display() != path.display() { io.sync_parent(target) }
 
   identity = file_details.metadata_of(file)
   holes = Holes.open(system.raw_name_bytes(path.display()), identity.device, identity.inode)
