@@ -195,3 +195,13 @@ test "a retried task goes before a newer one that had already failed" {
   open("q").retry(4096)
   expect [worker.next(), worker.next(), worker.next()] == ["a 1", "b 2", "empty"]
 }
+
+test "a task stays done once a retry has been refused for that reason" {
+  var worker = queue_of(["a"])
+  Fs.failing_syncs = 1
+  expect worker.finish(4096) fails
+  expect open("q").retry(4096) fails Refusal.already_done
+
+  Disk.restart(0)
+  expect open("q").statuses() == []
+}
