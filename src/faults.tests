@@ -171,3 +171,42 @@ test "wherever a retry stops, a running worker finds the task if it's waiting" {
   is_waiting = statuses() == [:waiting]
   expect (worker.take_next() is not none) == is_waiting
 }
+
+// The requests whose answer can be that a task is done.
+type Question = finish | give_up | retry | show
+
+fn says_done(edit worker: Queue, question: Question) -> Bool {
+  {
+    match question {
+      :finish => worker.finish(4096)
+      :give_up => return worker.give_up(4096) == :done
+      :retry => worker.retry(4096)
+      :show => _ = worker.payload(4096)
+    }
+  } catch queue.Refusal(reason) {
+    return reason == :already_done
+  }
+
+  question == :finish
+}
+
+// Finishing one of these tasks makes no more changes than this, which the next test checks.
+const most_finish_changes = 7
+
+test "wherever finishing a task stops, it stays done once anyone has been told that it is" {
+  store.create("q", max_attempts)
+  var worker = queue.open("q"), operator = queue.open("q")
+  _ = worker.add(["x".repeat(each(1, 9000))])
+  _ = worker.take_next()
+
+  after_changes = each(0..=most_finish_changes)
+  Fs.failing_changes = [after_changes]
+  changes_before = Fs.changes_tried
+  operator.finish(4096) catch _ {}
+  expect Fs.changes_tried - changes_before <= most_finish_changes
+  Fs.failing_changes = []
+
+  is_done = says_done(edit worker, each(Question.all))
+  Disk.restart(0)
+  expect statuses().is_empty() == is_done
+}

@@ -222,6 +222,12 @@ pub fn Queue.retry(self, id: Position) {
     if succeeds { io.File.sync returned _ }
   }
 
+  // It only says that the task is done once its mark is on the disk.
+  claim if fails Refusal.already_done { was_marked_done(id) }
+  claim after io.File.write_at(_, _, _) returned _ {
+    if fails Refusal.already_done { io.File.sync returned _ }
+  }
+
   @store.with_turn((edit turn) => {
     var task = unfinished_task(turn, id)
     if @status_of(turn, task) != :set_aside { fail Refusal.not_set_aside }
@@ -235,6 +241,12 @@ pub fn Queue.retry(self, id: Position) {
 }
 
 pub fn Queue.payload(self, id: Position) -> List<u8> {
+  // It only says that the task is done once its mark is on the disk.
+  claim if fails Refusal.already_done { was_marked_done(id) }
+  claim after io.File.write_at(_, _, _) returned _ {
+    if fails Refusal.already_done { io.File.sync returned _ }
+  }
+
   @store.with_turn((edit turn) => {
     turn.payload(unfinished_task(turn, id)) else fail Refusal.damaged
   })
