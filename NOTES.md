@@ -23,8 +23,8 @@
 - There's no time limit on a task. A worker that hangs keeps its task until it's killed.
 - A program that can't be started ends its worker, and costs the one task an attempt.
 - Whatever a task's program leaves running is killed when it exits, and its own exit code decides.
-- A task is confirmed as done by `done`, or by a session's reply of `done`, even to `fail`. What
-  `list`, `status`, `show` or a refused `retry` says of a task may not be on the disk yet.
+- A task is confirmed as done by `done`, by a session's reply of `done`, even to `fail`, and by
+  "it's done" from `show` or `retry`. What `list` or `status` says may not be on the disk yet.
 - `done` is safe to repeat. Nothing is kept about the tasks in a hole, so it accepts any id there.
 - An `add` that fails or is killed before it prints its ids may still have added its tasks.
 - `add --lines` ends a line at LF or CR LF, and an empty line is an empty task.

@@ -192,32 +192,32 @@ pub fn Queue.give_up(edit self, id: Position) -> Status {
   if not @cursor.holds(id) { fail Refusal.not_held }
   @store.with_turn((edit turn) => {
     @cursor.release(turn, id)
-    task = existing_task(turn, id) else return :done
-
-    // Whoever finished it may have been killed before its sync, or that may have failed.
-    if task.is_done {
-      turn.save(task)
-      turn.commit()
-    }
-
+    task = unfinished_task(turn, id) else return :done
     task.status(turn.header.max_attempts, is_leased: false)
   })
 }
 
 // Gives a task that was set aside a new set of attempts. It keeps its place in the order.
 pub fn Queue.retry(self, id: Position) {
-  // It only clears the count of this task, which was unfinished and had no attempts left.
+  // It only clears the count of this task, which was unfinished and had no attempts left. A task
+  // that's done is left as it was.
   claim before Turn.save(_, task) {
     last Turn.look_up(turn, _) returned :task(found)
       and found.position == id
-      and not found.is_done
-      and found.attempts >= turn.header.max_attempts
-      and task == Task(id, found.size, found.checksum, attempts: 0)
+      and if found.is_done {
+        task == found
+      } else {
+        found.attempts >= turn.header.max_attempts
+          and task == Task(id, found.size, found.checksum, attempts: 0)
+      }
   }
 
   // Workers have been told before the task changes, and the change is on the disk when it returns.
-  claim before Turn.save(_, _) { Turn.announce_retry returned _ }
-  claim if succeeds { Turn.save returned _ }
+  claim before Turn.save(_, task) { task.is_done or Turn.announce_retry returned _ }
+  claim if succeeds {
+    any Turn.save(_, task) returned _ { not task.is_done }
+  }
+
   claim after io.File.write_at(_, _, _) returned _ {
     if succeeds { io.File.sync returned _ }
   }
@@ -229,7 +229,7 @@ pub fn Queue.retry(self, id: Position) {
   }
 
   @store.with_turn((edit turn) => {
-    var task = unfinished_task(turn, id)
+    var task = unfinished_task(turn, id) else fail Refusal.already_done
     if @status_of(turn, task) != :set_aside { fail Refusal.not_set_aside }
 
     // This comes first, so that a kill can't leave a waiting task that no worker will look for.
@@ -241,14 +241,16 @@ pub fn Queue.retry(self, id: Position) {
 }
 
 pub fn Queue.payload(self, id: Position) -> List<u8> {
-  // It only says that the task is done once its mark is on the disk.
+  // It changes no task, and only says that this one is done once its mark is on the disk.
+  claim before Turn.save(_, task) { task.is_done and store.was_read(task) }
   claim if fails Refusal.already_done { was_marked_done(id) }
   claim after io.File.write_at(_, _, _) returned _ {
     if fails Refusal.already_done { io.File.sync returned _ }
   }
 
   @store.with_turn((edit turn) => {
-    turn.payload(unfinished_task(turn, id)) else fail Refusal.damaged
+    task = unfinished_task(turn, id) else fail Refusal.already_done
+    turn.payload(task) else fail Refusal.damaged
   })
 }
 
@@ -275,10 +277,15 @@ fn Queue.status_of(self, turn: Turn, task: Task) -> Status {
   task.status(turn.header.max_attempts, is_leased)
 }
 
-fn unfinished_task(turn: Turn, id: Position) -> Task {
-  task = existing_task(turn, id) else fail Refusal.already_done
-  if task.is_done { fail Refusal.already_done }
-  task
+// Returns none if the task is done, and then it never comes back.
+fn unfinished_task(turn: Turn, id: Position) -> Task? {
+  task = try existing_task(turn, id)
+  if not task.is_done { return task }
+
+  // Whoever finished it may have been killed before its sync, or that may have failed.
+  turn.save(task)
+  turn.commit()
+  none
 }
 
 // Returns none for any position in a hole, since a task that was there is done.
