@@ -299,3 +299,16 @@ test "the queue goes on past a damaged cell, and keeps its block" {
     expect run_command("q show 4096") == prints("one")
   })
 }
+
+// An earlier build made this queue. It has a hole, tasks that cross sectors, and finished tasks.
+const sample: [u8] = embed "sample.q"
+
+test "a queue that's already on disk can still be read" {
+  with_queue(() => {
+    write_file("q", sample)
+    expect run_command("q list") == prints("8768 aside 2 6\n8800 waiting 0 800\n9632 waiting 0 0\n")
+    expect run_command("q show 8768") == prints("poison")
+    expect session_with(["take", "take", "take"])
+      == ["task 8800 1 800", "long".repeat(200), "task 9632 1 0", "", "empty"]
+  })
+}
