@@ -66,11 +66,16 @@ pub fn lay_out(edit out: List<u8>, position: Position, payload: [u8]) {
   out.grow_by(payload.size.round_up(cell_size) - payload.size, 0)
 }
 
+pub spec fn is_payload_of(task: Task, payload: [u8]) -> Bool {
+  payload.size == task.size and crc.crc32c(0, payload) == task.checksum
+}
+
 // Takes a task's payload out of the bytes between its position and its end. Returns none if the
 // payload has been damaged.
 pub fn gather(task: Task, stored: [u8]) -> List<u8>? {
   require task.position % cell_size == 0
   require stored.size == end_of(task.position, task.size) - task.position
+  claim if result is some(payload) { is_payload_of(task, payload) }
 
   var payload = List<u8>(), offset = 0
   payload.reserve(task.size)
@@ -83,7 +88,7 @@ pub fn gather(task: Task, stored: [u8]) -> List<u8>? {
   if crc.crc32c(0, payload) == task.checksum { payload } else { none }
 }
 
-spec fn has_cell(bytes: [u8], at: Int, task: Task) -> Bool {
+pub spec fn has_cell(bytes: [u8], at: Int, task: Task) -> Bool {
   at <= task.position <= at + bytes.size - cell_size
     and cell.decode(bytes[task.position - at..], task.position) == :task(task)
 }

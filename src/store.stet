@@ -32,6 +32,8 @@ pub spec fn was_read(task: Task) -> Bool {
 
 // Makes an empty queue. It fails if the name is taken.
 pub fn create(path: Path, max_attempts: MaxAttempts) {
+  claim before io.save_new(_, bytes) { header.decode(bytes) == Header { max_attempts } }
+
   var block = List.filled(block_size, u8(0))
   block[..header_size].copy_from(header.encode(Header { max_attempts }))
   io.save_new(path, block)
@@ -229,6 +231,11 @@ pub fn Turn.next_block(self, from: Size) -> Block? {
 pub fn Turn.look_up(self, position: Position) -> Found {
   claim if succeeds and result is :task(task) { task.position == position }
 
+  // The task is just what its cell says.
+  claim if succeeds and result is :task(task) {
+    any io.File.read_exact(_, at, _) returned some(bytes) { sector.has_cell(bytes, at, task) }
+  }
+
   // It only reports a hole if all of that sector, up to the queue's end, was read as zeros.
   claim if succeeds and result == :hole {
     any io.File.read_exact(_, at, _) returned some(bytes) {
@@ -248,6 +255,8 @@ pub fn Turn.look_up(self, position: Position) -> Found {
 
 // Returns none if the payload is damaged.
 pub fn Turn.payload(self, task: Task) -> List<u8>? {
+  claim if succeeds and result is some(payload) { sector.is_payload_of(task, payload) }
+
   end = sector.end_of(task.position, task.size)
   if end > @header.end { return none }
   sector.gather(task, @read(task.position, end - task.position))
