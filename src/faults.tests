@@ -210,3 +210,34 @@ test "wherever finishing a task stops, it stays done once anyone has been told t
   Disk.restart(0)
   expect statuses().is_empty() == is_done
 }
+
+test "whichever bit is flipped, a task is handed out whole, or else kept and reported" (
+  sizes: [u16; 4],
+  pick: u16,
+  bit: u8,
+) {
+  store.create("q", max_attempts)
+  var promises = Promises {}, worker = queue.open("q")
+  promises.add(worker, sizes.map(size => Size(Int(size) % 6000)))
+  ids = promises.added.keys()
+  size = Fs.files["q"].size
+  at = each(Int(pick) % size, ids[Int(pick) % 4] + Int(pick) / 4 % 16)  // anywhere, or in a cell
+  Fs.files["q"][at] ^= u8(1) << (bit % 8)
+  damaged = copy Fs.files["q"]
+
+  worker.sweep()
+  while worker.take_next() is some(handout) {
+    expect handout.payload == promises.added[handout.id]
+    promises.finish(edit worker, handout.id)
+  }
+
+  survey = worker.survey()
+  for index, id in ids {
+    if promises.done.has(id) { continue }
+    expect survey.damage.has(id - id % 512)
+      or survey.unfinished.any(entry => entry.task.position == id and entry.status == :set_aside)
+
+    end = ids.get(index + 1) else size
+    expect Fs.files["q"][id + 16..end] == damaged[id + 16..end]
+  }
+}
