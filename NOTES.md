@@ -7,6 +7,22 @@
 - **Who is blamed when a worker dies holding several tasks?** Each has used an attempt, since the
   queue can't tell which one was at fault. So a task that keeps killing its worker can get its
   companions set aside too. They're kept, and can be retried.
+- **Should a zeroed sector count as damage?** Now it looks like a hole, so the tasks that started in
+  it are taken for done, and the rest of their bytes are punched out. That breaks rule 1 on a disk
+  that loses a sector. A block that's only partly zeros could be kept and reported instead, but a
+  punch that a power cut tore would then be a false alarm. To notice a whole block of zeros, or a
+  changed count of attempts, would take a new format.
+- **May a killed worker's program overlap the next attempt?** The lease ends with the worker, and the
+  program's processes are killed a moment later. The lease could last until they're gone, if each
+  program were given a descriptor of the queue, through which it could read other tasks.
+- **Should a worker stop when its output is closed?** After `work … | head -1`, each program that
+  prints fails, so every task is set aside, and has to be retried one at a time. The worker could stop
+  at the first failure that it sees with its output closed.
+- **Should `list` and `status` sync what they report?** They leave out a task whose done mark isn't on
+  the disk yet, and a power cut can bring it back. To be sure, they'd have to write every mark again.
+- **Will sessions hold thousands of tasks at once?** Each `take` checks every task that other workers
+  hold. Two sessions need about 7 s to take 1,000 each, where one takes 2,000 in 0.3 s. Avoiding that
+  needs a record of the workers in the file, or a looser rule 5.
 
 ## Rules that must always hold
 1. No byte of an unfinished task is ever punched out, even if the task has been set aside.
@@ -21,6 +37,7 @@
 ## Other rules
 - A task that failed is offered again at once, ahead of newer ones. A retried task keeps its place too.
 - There's no time limit on a task. A worker that hangs keeps its task until it's killed.
+- After SIGTERM or Ctrl-C, a worker only finishes the attempt that it has already counted.
 - A program that can't be started ends its worker, and costs the one task an attempt.
 - Whatever a task's program leaves running is killed when it exits, and its own exit code decides.
 - A task is confirmed as done by `done`, by a session's reply of `done`, even to `fail`, and by
@@ -34,6 +51,6 @@
   that a failure, a kill or a copy of the file has left in use.
 - A task whose payload is damaged is set aside, and never handed out. A damaged cell hides the rest of
   its sector: workers log it and go on, its block is kept, and `list` and `status` exit with 1.
-- Two kinds of damage go unnoticed: a changed count of attempts, and a sector that has become all
-  zeros, which looks like a hole, so the tasks that started in it are taken for done.
+- Three kinds of damage go unnoticed: a changed count of attempts, a done mark with all eight bits
+  flipped, and a sector that has become all zeros.
 - Every command needs permission to write the file.

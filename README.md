@@ -43,7 +43,8 @@ disk-bytes 12288
 
 It exits with 1 after a failure, and 2 for a wrong command line. Any number of producers and workers
 can use a queue at once. A worker that's killed after doing a task but before marking it gets it
-again, so make tasks safe to repeat.
+again, so make tasks safe to repeat. Its program is killed too, but may run for a moment after the
+task has gone to another worker.
 
 A worker that holds several tasks at once starts `session` and writes lines to it. `take` is answered
 by `task ID ATTEMPT SIZE`, the task's bytes and a newline, or by `empty`. `done ID` is answered by
@@ -89,7 +90,8 @@ kernel's locks and syncs work, and that nothing else writes the file, not even a
   granted. A count one higher than the one that was read has been written and synced, and it's never
   over the queue's limit. Taking a task only ever raises counts, and marks nothing as done.
 - **Finishing.** Before a task is confirmed as done, its mark has been written and synced, unless its
-  sector read as all zeros. No other task is changed by that, and none by a sweep or by `fail`.
+  sector read as all zeros. That includes "it's done" from `show` or `retry`. Finishing a task changes
+  no other, and a sweep, `fail` or `show` changes none.
 - **Retrying.** It only clears the count of the task that was named, which was unfinished and had no
   attempts left. That comes after the call that tells running workers, and is synced before it's
   confirmed. That they then find the task is only tested.
@@ -98,24 +100,28 @@ kernel's locks and syncs work, and that nothing else writes the file, not even a
   synced first. Each such block that's looked at is punched, unless a call fails. A block's tasks are
   all those that were found in any of its sectors. Finding every task in a sector, and looking at
   every block that may have become free, are only tested.
-- **Workers.** A program is started at most once for each handout, with that task's payload as its
-  input. The task is finished if the program exits with 0 and the worker doesn't fail, and in no other
-  case.
+- **Workers.** A program is started at most once for each handout, and inherits the input that
+  src/input.c was last asked to make, from that task's payload. The task is finished if the program
+  exits with 0 and the worker doesn't fail, and only if the program exits with 0.
 - **Sessions and commands.** A session only finishes a task that a `done` request names. It only
   answers `done`, or sends a task, once the queue has confirmed that task or handed it out. The
   commands `done` and `retry` only succeed once the queue has confirmed them. Reading a request, and
   the wording of a reply, are only tested.
-- **The format.** A task's cell and the header read back as they were written. Opening a queue syncs
-  the folder that its path names, and gives src/holes.c the device and inode of the file it opened.
+- **The format.** A task's cell and the header read back as they were written. A task that's looked
+  up is what its cell says, and a payload that's handed out has that cell's size and checksum. A new
+  header has the limit on attempts that it was given. Opening a queue syncs the folder that its path
+  names, and gives src/holes.c the device and inode of the file it opened. Syncing the folder that a
+  link leads to is only tested.
 
 ## What's only tested
 Besides what's named above: the order of tasks, that a task stays with one worker until its lease
-ends, that a valid request is accepted, recovery after a kill or a power cut, and the C code.
+ends, that a valid request is accepted, stopping at a signal, recovery after a kill or a power cut,
+and the C code.
 
 The tests compare two workers with a plain list, and cut the power or fail the disk at each change on
 a simulated disk. The scripts in test/ run the built program on real files. They kill workers at
 random, crash their programs, put a fault in each system call of src/holes.c, and skip a terabyte of
-holes.
+holes. src/sample.q is a queue from an earlier build, which has to stay readable.
 
 ## What's checked at run time
 The checksums of the header, of each cell and of each payload, and that src/holes.c has opened the

@@ -94,8 +94,8 @@ fn attempt(command: Command, task: Handout) -> exec.ExitStatus {
     error: :inherit,
     env: variables_for(task),
 
-    // Nothing that the program starts may outlive it or this worker, or it could still be running
-    // when the task is handed out again.
+    // Whatever the program starts is killed when it or this worker ends. If the worker is killed,
+    // that comes a moment after its lease has ended (see NOTES.md).
     group: :tree(0s),
   }
 
