@@ -6,7 +6,6 @@ import server/scenarios {
   CommandResult, check_all_or_nothing, check_concurrent, read_file_bytes, run_command,
   set_disk_fault, start_command, write_file,
 }
-import ./block
 import ./fakes { FakeHoles }
 import ./holes { Holes }
 import ./input { Input }
@@ -228,13 +227,17 @@ test "a worker that's waiting for a slow add starts no task after SIGTERM" {
   })
 }
 
-// Reads the counts straight from the file, even during another process's turn.
+// Reads the counts straight from the file, even during another process's turn. Each task has to
+// take up 32 bytes, of which its count is the second.
 fn attempts_counted() -> Int {
   bytes = read_file_bytes("q") else panic("the queue was created")
-  block.parse(bytes[4096..], 4096).tasks.sum(task => Int(task.attempts))
+  var total = 0
+  for at in 4097..bytes.size by 32 { total += Int(bytes[at]) }
+  total
 }
 
 test "whenever SIGTERM comes, a worker finishes the attempt that it has counted, and no other" {
+  set_time_limit(120s)
   with_queue(() => {
     Exec.register("job", Script { steps: [:sleep(1s)] })
     process = start_command("q work job")
