@@ -38,6 +38,13 @@ fn flip_byte(at: Size) {
   write_file("q", bytes)
 }
 
+fn zero_sector(at: Size) {
+  var bytes = read_file_bytes("q") else panic("the queue was created")
+  end = min(at + 512, bytes.size)
+  bytes[at..end].fill(0)
+  write_file("q", bytes)
+}
+
 test "tasks come from arguments, from lines or from all of the input" {
   with_queue(() => {
     expect run_command("q add one two") == prints("4096\n4128\n")
@@ -300,6 +307,32 @@ test "the queue goes on past a damaged cell, and keeps its block" {
 
     flip_byte(4098)
     expect run_command("q show 4096") == prints("one")
+  })
+}
+
+test "a large task whose first sector is zeroed is reported, and the rest of it is kept" {
+  with_queue(() => {
+    Exec.register("job", Script {})
+    expect run_command("q add", input: "x".repeat(1_000_000)) == prints("4096\n")
+    zero_sector(4096)
+    damaged = read_file_bytes("q")
+
+    report = refuses("q: tasks may have been lost in the damaged sectors at [4096]")
+    expect run_command("q list") == report
+    status = run_command("q status")
+    expect status == CommandResult { ..report, stdout: status.stdout }
+    expect status.stdout.starts_with("waiting 0\nrunning 0\naside 0\n")
+
+    for command in ["show", "retry", "done"] {
+      expect run_command("q {command} 4096") == refuses("it's damaged")
+    }
+
+    expect session_with(["done 4096"]) == ["error it's damaged"]
+    expect run_command("q work --until-empty job") == CommandResult {
+      stderr: "shrinkq: tasks may have been lost in the damaged sector at 4096\n",
+    }
+
+    expect read_file_bytes("q") == damaged
   })
 }
 
