@@ -11,8 +11,21 @@ pub data Block {
   damage: List<Position> = [],  // the sectors that couldn't be read to their end
 }
 
+pub spec fn is_zeros(bytes: [u8]) -> Bool {
+  every byte in bytes { byte == 0 }
+}
+
 pub fn parse(bytes: [u8], at: Position) -> Block {
   claim result.at == at and result.size == bytes.size
+
+  // A sector of zeros is damage, unless the block is whole and all zeros.
+  claim if bytes.size != block_size or not is_zeros(bytes) {
+    every offset in 0..bytes.size {
+      if offset % sector_size == 0 and is_zeros(sector_of(bytes, offset)) {
+        result.damage.has(at + offset)
+      }
+    }
+  }
 
   // Every sector is read, and nothing that's found there is left out.
   claim sector.parse.calls.size == bytes.size.ceil_div(sector_size)
@@ -37,6 +50,10 @@ pub fn parse(bytes: [u8], at: Position) -> Block {
   }
 
   block
+}
+
+spec fn sector_of(bytes: [u8], offset: Int) -> [u8] {
+  bytes[offset..min(offset + sector_size, bytes.size)]
 }
 
 spec fn Block.includes(self, found: Sector, at: Position) -> Bool {

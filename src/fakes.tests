@@ -29,12 +29,14 @@ pub FakeHoles is Holes {
 
 fn refused() -> glue.LibraryError { glue.LibraryError { message: "the disk failed" } }
 
-// Takes each whole block of zeros for a hole.
+// Takes each block of zeros for a hole, as a sparse copy does, even a last one that isn't full.
 fn first_data(from: Size) -> Size? {
   file = io.open("q")
+  size = file.size()
   zeros = [u8(0); 4096]
-  for at in from - from % 4096..file.size() by 4096 {
-    if (file.read_exact(at, 4096) else [])[..] != zeros[..] { return max(at, from) }
+  for at in from - from % 4096..size by 4096 {
+    length = min(4096, size - at)
+    if (file.read_exact(at, length) else [])[..] != zeros[..length] { return max(at, from) }
   }
 
   none

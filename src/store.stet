@@ -221,6 +221,11 @@ pub fn Turn.next_block(self, from: Size) -> Block? {
     }
   }
 
+  // A last block that isn't full is never skipped, whatever the file system says of it.
+  claim if succeeds and from < @header.end and @header.end % block_size != 0 {
+    result is some(found) and found.at < @header.end
+  }
+
   if from >= @header.end { return none }
   at = block.start_of(try Holes.next_data(@holes, block.start_of(from)))
   if at >= @header.end { return none }
@@ -236,12 +241,13 @@ pub fn Turn.look_up(self, position: Position) -> Found {
     any io.File.read_exact(_, at, _) returned some(bytes) { sector.has_cell(bytes, at, task) }
   }
 
-  // It only reports a hole if all of that sector, up to the queue's end, was read as zeros.
+  // It only reports a hole if that whole block is before the queue's end, and was read as zeros.
   claim if succeeds and result == :hole {
     any io.File.read_exact(_, at, _) returned some(bytes) {
-      at == position - position % sector_size
-        and bytes.size == min(sector_size, @header.end - at)
-        and every byte in bytes { byte == 0 }
+      at == position - position % block_size
+        and at + block_size <= @header.end
+        and bytes.size == block_size
+        and block.is_zeros(bytes)
     }
   }
 
