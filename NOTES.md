@@ -7,11 +7,6 @@
 - **Who is blamed when a worker dies holding several tasks?** Each has used an attempt, since the
   queue can't tell which one was at fault. So a task that keeps killing its worker can get its
   companions set aside too. They're kept, and can be retried.
-- **Should a zeroed sector count as damage?** Now it looks like a hole, so the tasks that started in
-  it are taken for done, and the rest of their bytes are punched out. That breaks rule 1 on a disk
-  that loses a sector. A block that's only partly zeros could be kept and reported instead, but a
-  punch that a power cut tore would then be a false alarm. To notice a whole block of zeros, or a
-  changed count of attempts, would take a new format.
 - **May a killed worker's program overlap the next attempt?** The lease ends with the worker, and the
   program's processes are killed a moment later. The lease could last until they're gone, if each
   program were given a descriptor of the queue, through which it could read other tasks.
@@ -32,7 +27,10 @@
 4. A task whose adding was confirmed is kept, byte for byte and at the same position, until it's
    done, through any kill or power cut.
 5. The oldest waiting task is handed out first, and to one worker at a time.
-6. A whole block that holds only finished tasks goes back to the disk.
+6. A whole block that holds only finished tasks goes back to the disk, unless it's damaged, or has
+   bytes of a task that started in a damaged sector.
+7. A zeroed sector outside a whole block of zeros never makes a task count as done, or gets its bytes
+   punched out.
 
 ## Other rules
 - A task that failed is offered again at once, ahead of newer ones. A retried task keeps its place too.
@@ -49,8 +47,7 @@
 - The header's block and a last block that isn't full are never punched out.
 - A punch that fails is logged, and the task is still done. Each worker, as it starts, frees any space
   that a failure, a kill or a copy of the file has left in use.
-- A task whose payload is damaged is set aside, and never handed out. A damaged cell hides the rest of
-  its sector: workers log it and go on, its block is kept, and `list` and `status` exit with 1.
-- Three kinds of damage go unnoticed: a changed count of attempts, a done mark with all eight bits
-  flipped, and a sector that has become all zeros.
+- A task whose payload is damaged is set aside, and never handed out.
+- A damaged cell only hides the rest of its sector. The tasks before it are still found.
+- If the queue ends in a damaged sector, `add` fills the rest of it, and starts in the next one.
 - Every command needs permission to write the file.

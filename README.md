@@ -59,6 +59,22 @@ done
 empty
 ```
 
+## If the file is damaged
+Only a whole 4 KiB block of zeros counts as given back, whether or not it takes up disk space. Any
+other zeroed sector between the header's block and the confirmed end is damage, even in a last block
+that isn't full and is all zeros. So is a sector with a cell that fails its checksum.
+
+- `list` and `status` print what they can, name the sector, and exit with 1. To find it, they read all
+  of the file that isn't a hole.
+- `show`, `retry` and `done` refuse an id there as damaged, and so does a session.
+- Workers log the sector and go on, and adding still works.
+- Its block is kept, and so is each block with bytes of a task that started in that sector.
+
+This has limits. If a power cut tears a punch inside a block, the zeros are reported as damage though
+nothing was lost, and that space is kept. A whole block that's lost to zeros goes unnoticed, so the
+tasks that started in it count as done. So does a task whose mark has all eight bits flipped. A
+changed count of attempts goes unnoticed too.
+
 ## How it works
 - The first block has a header, which says where the confirmed tasks end (src/header.stet).
 - Every 512-byte sector starts with a checksummed cell that says whose bytes it has, so it can be read
@@ -90,7 +106,7 @@ kernel's locks and syncs work, and that nothing else writes the file, not even a
   granted. A count one higher than the one that was read has been written and synced, and it's never
   over the queue's limit. Taking a task only ever raises counts, and marks nothing as done.
 - **Finishing.** Before a task is confirmed as done, its mark has been written and synced, unless its
-  sector read as all zeros. That includes "it's done" from `show` or `retry`. Finishing a task changes
+  whole block read as zeros. That includes "it's done" from `show` or `retry`. Finishing a task changes
   no other, and a sweep, `fail` or `show` changes none.
 - **Retrying.** It only clears the count of the task that was named, which was unfinished and had no
   attempts left. That comes after the call that tells running workers, and is synced before it's
@@ -100,6 +116,9 @@ kernel's locks and syncs work, and that nothing else writes the file, not even a
   synced first. Each such block that's looked at is punched, unless a call fails. A block's tasks are
   all those that were found in any of its sectors. Finding every task in a sector, and looking at
   every block that may have become free, are only tested.
+- **Zeros.** When a block is read, each sector of zeros is found to be damaged, unless the block is
+  whole and all zeros. A scan never skips a last block that isn't full. That `list` and `status` read
+  every other block that isn't a hole, and name what's found, is only tested.
 - **Workers.** A program is started at most once for each handout, and inherits the input that
   src/input.c was last asked to make, from that task's payload. The task is finished if the program
   exits with 0 and the worker doesn't fail, and only if the program exits with 0.

@@ -11,32 +11,37 @@ pub data Block {
   damage: List<Position> = [],  // the sectors that couldn't be read to their end
 }
 
-pub spec fn is_zeros(bytes: [u8]) -> Bool {
-  every byte in bytes { byte == 0 }
+// Whether a block's bytes mean that it was given back, whether or not it takes up disk space.
+pub fn is_hole(bytes: [u8]) -> Bool {
+  claim result == (bytes.size == block_size and sector.is_zeros(bytes))
+
+  bytes.size == block_size and bytes.all(byte => byte == 0)
 }
 
 pub fn parse(bytes: [u8], at: Position) -> Block {
   claim result.at == at and result.size == bytes.size
 
   // A sector of zeros is damage, unless the block is whole and all zeros.
-  claim if bytes.size != block_size or not is_zeros(bytes) {
+  claim if bytes.size != block_size or not sector.is_zeros(bytes) {
     every offset in 0..bytes.size {
-      if offset % sector_size == 0 and is_zeros(sector_of(bytes, offset)) {
+      if offset % sector_size == 0 and sector.is_zeros(sector_of(bytes, offset)) {
         result.damage.has(at + offset)
       }
     }
   }
 
-  // Every sector is read, and nothing that's found there is left out.
-  claim sector.parse.calls.size == bytes.size.ceil_div(sector_size)
+  // Unless it's a hole, every sector is read, and nothing that's found there is left out.
+  claim is_hole(bytes) or sector.parse.calls.size == bytes.size.ceil_div(sector_size)
   claim before sector.parse(part, start) {
     offset = sector.parse.calls.size * sector_size
-    start == at + offset and part == bytes[offset..min(offset + sector_size, bytes.size)]
+    start == at + offset and part == sector_of(bytes, offset)
   }
 
   claim every sector.parse(_, start) returned found { result.includes(found, start) }
 
   var block = Block { at, size: bytes.size }
+  if is_hole(bytes) { return block }
+
   for offset in 0..bytes.size by sector_size {
     invariant sector.parse.calls.size * sector_size == offset
 

@@ -52,7 +52,13 @@ fn Promises.work(edit self) {
 fn Promises.verify(self) {
   reader = queue.open("q")
   survey = reader.survey()
-  expect survey.damage.is_empty()
+
+  // The only alarm is for a sector of a punch that a power cut tore.
+  for at in survey.damage {
+    expect Holes.punch.calls.any(call => call.args.at <= at < call.args.at + call.args.size)
+    expect Fs.files["q"][at..at + 512].all(byte => byte == 0)
+  }
+
   for entry in survey.unfinished {
     id = entry.task.position
     payload = reader.payload(id)  // This fails if any of it has been punched out.

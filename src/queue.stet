@@ -254,7 +254,7 @@ pub fn Queue.payload(self, id: Position) -> List<u8> {
   })
 }
 
-// Lists the unfinished tasks, oldest first.
+// Lists the unfinished tasks, oldest first. It reads the middle of a large one too, for damage.
 pub fn Queue.survey(self) -> Survey {
   @store.with_turn((edit turn) => {
     var survey = Survey {}, at: Size = first_position
@@ -265,7 +265,7 @@ pub fn Queue.survey(self) -> Survey {
       }
 
       survey.damage.extend(block.damage)
-      at = block.next_start()
+      at = block.at + block.size
     }
 
     survey

@@ -89,6 +89,14 @@ test "a punch that is torn by a power cut never brings back a task whose sync fa
   expect queue.open("q").survey().unfinished.is_empty()
 }
 
+test "a whole block of zeros counts as given back, even if it takes up space" {
+  (made, ids) = queue_of([10_000])
+  var worker = made
+  worker.finish(ids[0])
+  Holes.next_data.answer_next(4096)
+  expect worker.survey() == queue.Survey {}
+}
+
 test "a block is kept if the task that runs into it can't be read" {
   (made, ids) = queue_of([10_000, 5000])
   var worker = made

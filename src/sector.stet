@@ -13,14 +13,13 @@ pub const sector_size = 512
 
 const bytes_per_continuation = sector_size - cell_size
 
-// A sector with no owner, no task and no damage has been punched out.
 pub data Sector {
   owner: Position? = none,  // the task from an earlier sector whose payload continues here
   tasks: List<Task> = [],   // the tasks that start here, up to any damage
   is_damaged: Bool = false,
 }
 
-pub fn Sector.is_hole(self) -> Bool { @owner is none and @tasks.is_empty() and not @is_damaged }
+spec fn Sector.is_empty(self) -> Bool { @owner is none and @tasks.is_empty() and not @is_damaged }
 
 // The number of payload bytes that fit between a cell at `at` and the end of its sector.
 fn room_after(at: Size) -> Size {
@@ -93,22 +92,26 @@ pub spec fn has_cell(bytes: [u8], at: Int, task: Task) -> Bool {
     and cell.decode(bytes[task.position - at..], task.position) == :task(task)
 }
 
+pub spec fn is_zeros(bytes: [u8]) -> Bool {
+  every byte in bytes { byte == 0 }
+}
+
 // Reads the sector at `at`. The last one in the queue may be short.
 pub fn parse(bytes: [u8], at: Position) -> Sector {
   require at % sector_size == 0, bytes.size <= sector_size, bytes.size % cell_size == 0
 
-  // The tasks that were in a hole are taken for done, so nothing else may pass for one.
-  claim result.is_hole() == every byte in bytes { byte == 0 }
+  // No bytes pass for a sector with nothing in it. Zeros don't either, since only a whole block can
+  // be a hole.
+  claim result.is_empty() == bytes.is_empty()
+  claim if not bytes.is_empty() and is_zeros(bytes) { result.is_damaged }
 
   // Each task that's found has its cell at its position.
   claim every task in result.tasks { has_cell(bytes, at, task) }
 
   var sector = Sector {}, offset = 0
-  if bytes.all(byte => byte == 0) { return sector }
-
   while offset < bytes.size {
     invariant offset >= 0 and offset % cell_size == 0
-    invariant offset == 0 or not sector.is_hole()
+    invariant (offset == 0) == sector.is_empty()
     invariant every task in sector.tasks { has_cell(bytes, at, task) }
 
     size = match cell.decode(bytes[offset..], at + offset) {

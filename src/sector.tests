@@ -49,12 +49,12 @@ test "each sector names exactly the tasks that have a byte in it" (sizes: Sizes)
   }
 }
 
-test "a payload that looks like a cell isn't taken for one after a hole" {
+test "a payload that looks like a cell isn't taken for one after a lost sector" {
   var payload = List.filled(496, u8(1)), file = List<u8>()
   payload.extend(cell.encode(:task(Task(528, 0, 0)), 528))
   lay_out(edit file, 0, payload)
   file[..512].fill(0)
-  expect sectors_of(file) == [Sector {}, Sector { owner: 0 }]
+  expect sectors_of(file) == [Sector { is_damaged: true }, Sector { owner: 0 }]
 }
 
 test "damage is noticed, and the tasks before it are still found" {

@@ -12,6 +12,10 @@ import ./task { MaxAttempts, PayloadSize, Position, Task }
 // A large add is written in pieces of about this size.
 const write_size = 1 << 20
 
+// What an add puts in the rest of a damaged sector. More zeros could complete a block of them,
+// which would then count as given back.
+const filler: u8 = 0xff
+
 pub type Store { file: io.File, holes: Descriptor }
 
 // Sole use of the file. Only `Store.with_turn` makes one.
@@ -20,7 +24,7 @@ pub type Turn { file: read io.File, holes: Descriptor, pub readonly header: Head
 // What's at a position.
 pub type Found =
   | task(Task)
-  | hole     // Only finished tasks were here.
+  | hole     // The whole block is zeros, so only finished tasks were here.
   | nothing  // No task starts here.
   | damage
 
@@ -173,7 +177,8 @@ fn Turn.write_tasks(self, payloads: [[u8]]) -> (List<Position>, End) {
     end >= @header.end and lie_between(positions, payloads, @header.end, end)
   }
 
-  var positions = List<Position>(), pending = List<u8>(), end = @next_position()
+  var positions = List<Position>(), end = @next_position()
+  var pending = List.filled(end - @header.end, filler)
   for index, payload in payloads {
     invariant end - pending.size >= @header.end
     invariant lie_between(positions, payloads[..index], @header.end, end)
@@ -227,7 +232,8 @@ pub fn Turn.next_block(self, from: Size) -> Block? {
   }
 
   if from >= @header.end { return none }
-  at = block.start_of(try Holes.next_data(@holes, block.start_of(from)))
+  data = Holes.next_data(@holes, block.start_of(from)) else @header.end
+  at = block.start_of(min(data, @header.end))
   if at >= @header.end { return none }
   block.parse(@read(at, block_size), at)
 }
@@ -247,7 +253,7 @@ pub fn Turn.look_up(self, position: Position) -> Found {
       at == position - position % block_size
         and at + block_size <= @header.end
         and bytes.size == block_size
-        and block.is_zeros(bytes)
+        and sector.is_zeros(bytes)
     }
   }
 
@@ -256,7 +262,8 @@ pub fn Turn.look_up(self, position: Position) -> Found {
   at = position - position % sector_size
   found = sector.parse(@read(at, sector_size), at)
   if found.tasks.first_where(task => task.position == position) is some(task) { return :task(task) }
-  if found.is_damaged { :damage } else if found.is_hole() { :hole } else { :nothing }
+  if not found.is_damaged { return :nothing }
+  if block.is_hole(@read(block.start_of(position), block_size)) { :hole } else { :damage }
 }
 
 // Returns none if the payload is damaged.

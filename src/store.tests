@@ -77,7 +77,8 @@ test "nothing past the confirmed end is read" {
     expect turn.look_up(4096) is :task(task) and turn.payload(task) is none
 
     Holes.punch(Descriptor { number: 0 }, 4096, 4096)
-    expect turn.next_block(4096) is none
+    expect turn.next_block(4096) == Block { at: 4096, size: 512, damage: [4096] }
+    expect turn.next_block(4608) is none
   })
 }
 

@@ -79,6 +79,15 @@ cp --sparse=never q copy
 cmp q copy
 [ "$(du -k copy | cut -f1)" -le 16 ] || { echo "still in use: $(du -k copy)"; exit 1; }
 
+echo "a last block that isn't full is damaged if it's all zeros, even if it takes up no space"
+"$PROGRAM" sparse create
+"$PROGRAM" sparse add one > /dev/null
+truncate -s 4096 sparse
+truncate -s 4128 sparse
+expect "$("$PROGRAM" sparse list 2>&1 || echo "exit $?")" \
+  "shrinkq: sparse: tasks may have been lost in the damaged sectors at [4096]
+exit 1"
+
 echo "a program may leave its input unread, and a process behind"
 "$PROGRAM" q add < large > /dev/null
 "$PROGRAM" q work --until-empty sh -c 'sleep 60 & echo $! > grandchild; [ $SHRINKQ_ATTEMPT = 2 ]'
