@@ -341,6 +341,22 @@ test "a large task whose first sector is zeroed is reported, and the rest of it 
   })
 }
 
+test "a worker goes on if the task that it's running is damaged" {
+  with_queue(() => {
+    code = each(0, 7)
+    Exec.register("job", Script { steps: [:sleep(10s)], code })
+    _ = run_command("q add {"x".repeat(496)} two")
+    process = start_command("q work --until-empty job")
+    _ = tasks.sleep(1s)
+    if each(true, false) { zero_sector(4096) } else { flip_byte(4098) }
+
+    expect process.wait_for_exit(1m) == 0
+    expect process.stderr().lines()[0]
+      == "shrinkq: task 4096 exited with {code} on attempt 1, but it's damaged"
+    expect run_command("q list").stdout == if code == 0 { "" } else { "4608 aside 3 3\n" }
+  })
+}
+
 // An earlier build made this queue. It has a hole, tasks that cross sectors, and finished tasks.
 const sample: [u8] = embed "sample.q"
 
