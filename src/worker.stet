@@ -5,7 +5,7 @@ import sockets
 import system
 import tasks
 import ./input { Input }
-import ./queue { Handout, Queue }
+import ./queue { Handout, Queue, Refusal }
 
 // How long an idle worker waits before it looks for new tasks, or for those of a worker that died.
 const poll_interval = 100ms
@@ -17,6 +17,9 @@ pub fn run(edit queue: Queue, program: Setting, arguments: [Text], until_empty: 
   claim never uses exec.run except [run_next]
   claim never uses Queue.take_next except [run_next]
   claim never uses Queue.finish except [run_next]
+
+  // A damaged task never ends a worker.
+  claim never fails Refusal.damaged
 
   command = exec.any_program(program, arguments)
   queue.sweep()
