@@ -49,5 +49,7 @@
   that a failure, a kill or a copy of the file has left in use.
 - A task whose payload is damaged is set aside, and never handed out.
 - A damaged cell only hides the rest of its sector. The tasks before it are still found.
+- If a task's cell is damaged while its program runs, the worker logs how the program ended and goes
+  on. The task isn't marked as done.
 - If the queue ends in a damaged sector, `add` fills the rest of it, and starts in the next one.
 - Every command needs permission to write the file.

@@ -120,8 +120,9 @@ kernel's locks and syncs work, and that nothing else writes the file, not even a
   whole and all zeros. A scan never skips a last block that isn't full. That `list` and `status` read
   every other block that isn't a hole, and name what's found, is only tested.
 - **Workers.** A program is started at most once for each handout, and inherits the input that
-  src/input.c was last asked to make, from that task's payload. The task is finished if the program
-  exits with 0 and the worker doesn't fail, and only if the program exits with 0.
+  src/input.c was last asked to make, from that task's payload. The task is only finished if the program
+  exits with 0. Then it is, unless the worker fails or the queue refuses the task as damaged. That
+  refusal never ends a worker.
 - **Sessions and commands.** A session only finishes a task that a `done` request names. It only
   answers `done`, or sends a task, once the queue has confirmed that task or handed it out. The
   commands `done` and `retry` only succeed once the queue has confirmed them. Reading a request, and

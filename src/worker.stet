@@ -50,12 +50,15 @@ fn run_next(edit queue: Queue, command: Command) -> Bool {
   // Its input isn't a stream that this worker feeds, which would end early if the worker died.
   claim before exec.run(_, options, input: fed) { fed is none and options.input is :inherit }
 
-  // That task is finished if its program exits with 0, and nothing else is ever finished.
+  // That task is finished if its program exits with 0, unless its cell has been damaged meanwhile.
+  // Nothing else is ever finished.
   claim before Queue.finish(_, id) {
     last Queue.take_next(_) returned some(task) and id == task.id and has_program_succeeded()
   }
 
-  claim if succeeds { not has_program_succeeded() or Queue.finish returned _ }
+  claim if succeeds {
+    not has_program_succeeded() or Queue.finish returned _ or Queue.finish failed Refusal.damaged
+  }
 
   taken = queue.take_next() catch io.Error { reason: :canceled, .. } { return false }
   task = taken else return false
@@ -66,14 +69,24 @@ fn run_next(edit queue: Queue, command: Command) -> Bool {
 fn run_task(edit queue: Queue, command: Command, task: Handout) {
   status = attempt(command, task)
   if status is :exited(0) {
-    queue.finish(task.id)
+    queue.finish(task.id) catch Refusal.damaged { give_up(edit queue, task, status) }
   } else {
-    fate = if queue.give_up(task.id) == :set_aside { ", so it's set aside" } else { "" }
-    report = "task {task.id} {describe(status)} on attempt {task.attempt}{fate}"
-    Log.line("shrinkq: {system.unquoted_line(report)}")
+    give_up(edit queue, task, status)
   }
 
   Input.set([])  // An idle worker doesn't keep its last task in memory.
+}
+
+// Ends the lease of a task that hasn't been marked as done, and logs why.
+fn give_up(edit queue: Queue, task: Handout, status: exec.ExitStatus) {
+  fate = {
+    if queue.give_up(task.id) == :set_aside { ", so it's set aside" } else { "" }
+  } catch Refusal.damaged {
+    ", but it's damaged"
+  }
+
+  report = "task {task.id} {describe(status)} on attempt {task.attempt}{fate}"
+  Log.line("shrinkq: {system.unquoted_line(report)}")
 }
 
 // A run that fails still has the program's status, as `attempt` explains.
