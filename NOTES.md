@@ -10,9 +10,6 @@
 - **May a killed worker's program overlap the next attempt?** The lease ends with the worker, and the
   program's processes are killed a moment later. The lease could last until they're gone, if each
   program were given a descriptor of the queue, through which it could read other tasks.
-- **Should a worker stop when its output is closed?** After `work … | head -1`, each program that
-  prints fails, so every task is set aside, and has to be retried one at a time. The worker could stop
-  at the first failure that it sees with its output closed.
 - **Should `list` and `status` sync what they report?** They leave out a task whose done mark isn't on
   the disk yet, and a power cut can bring it back. To be sure, they'd have to write every mark again.
 - **Will sessions hold thousands of tasks at once?** Each `take` checks every task that other workers
@@ -31,12 +28,15 @@
    bytes of a task that started in a damaged sector.
 7. A zeroed sector outside a whole block of zeros never makes a task count as done, or gets its bytes
    punched out.
+8. A worker whose output has lost its reader fails one more attempt at most.
 
 ## Other rules
 - A task that failed is offered again at once, ahead of newer ones. A retried task keeps its place too.
 - There's no time limit on a task. A worker that hangs keeps its task until it's killed.
 - After SIGTERM or Ctrl-C, a worker only finishes the attempt that it has already counted.
 - A program that can't be started ends its worker, and costs the one task an attempt.
+- A TCP reader is only known to have gone once something has been sent to it, and a UDP one may never be.
+  A full disk, or a terminal that has hung up, doesn't count as a lost reader.
 - Whatever a task's program leaves running is killed when it exits, and its own exit code decides.
 - A task is confirmed as done by `done`, by a session's reply of `done`, even to `fail`, and by
   "it's done" from `show` or `retry`. What `list` or `status` says may not be on the disk yet.

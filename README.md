@@ -46,6 +46,10 @@ can use a queue at once. A worker that's killed after doing a task but before ma
 again, so make tasks safe to repeat. Its program is killed too, but may run for a moment after the
 task has gone to another worker.
 
+If an attempt fails, and the worker's standard output or error is a pipe or socket whose reader has
+gone, as after `| head`, the worker says so if it can, takes no more tasks and exits with 1. That
+attempt stays counted. A program that exits with 0 still finishes its task, and its worker goes on.
+
 A worker that holds several tasks at once starts `session` and writes lines to it. `take` is answered
 by `task ID ATTEMPT SIZE`, the task's bytes and a newline, or by `empty`. `done ID` is answered by
 `done` once that's on disk, and `fail ID` by the task's new status. A refusal is `error` and a reason.
@@ -85,6 +89,7 @@ changed count of attempts goes unnoticed too.
   no attempts left and no lock is set aside.
 - `fallocate` and `SEEK_DATA` are called from src/holes.c, which runs inside the program.
 - A program's input is a file in memory (src/input.c), so it's whole even if the worker is killed.
+- src/output.c asks the kernel whether a worker's outputs still have readers.
 
 It needs a local file system that punches holes of 4 KiB, such as ext4, and a disk that writes a
 sector whole or not at all. The file's length only grows, by a little over what's added, so a queue
@@ -122,7 +127,8 @@ kernel's locks and syncs work, and that nothing else writes the file, not even a
 - **Workers.** A program is started at most once for each handout, and inherits the input that
   src/input.c was last asked to make, from that task's payload. The task is only finished if the program
   exits with 0. Then it is, unless the worker fails or the queue refuses the task as damaged. That
-  refusal never ends a worker.
+  refusal never ends a worker. After a failed attempt, a worker only takes another task if
+  src/output.c then says that its outputs have readers. It never stops for that after a success.
 - **Sessions and commands.** A session only finishes a task that a `done` request names. It only
   answers `done`, or sends a task, once the queue has confirmed that task or handed it out. The
   commands `done` and `retry` only succeed once the queue has confirmed them. Reading a request, and
@@ -140,8 +146,8 @@ and the C code.
 
 The tests compare two workers with a plain list, and cut the power or fail the disk at each change on
 a simulated disk. The scripts in test/ run the built program on real files. They kill workers at
-random, crash their programs, put a fault in each system call of src/holes.c, and skip a terabyte of
-holes. src/sample.q is a queue from an earlier build, which has to stay readable.
+random, crash their programs, put a fault in each system call of src/holes.c, close their pipes and
+sockets, and skip a terabyte of holes. src/sample.q is a queue from an earlier build, which has to stay readable.
 
 ## What's checked at run time
 The checksums of the header, of each cell and of each payload, and that src/holes.c has opened the

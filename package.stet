@@ -12,3 +12,6 @@ foreign src/holes trusted
 
 // This changes the program's own standard input.
 foreign src/input trusted
+
+// This looks at the program's own standard output and error.
+foreign src/output trusted

@@ -9,6 +9,7 @@ import unix
 import ./header { FormatError }
 import ./holes { Holes }
 import ./input { Input }
+import ./output { Output }
 import ./queue { Queue, Refusal, Survey }
 import ./reclaim
 import ./session
@@ -67,6 +68,7 @@ claim never uses files except [
   Disk.is_locked,
   Holes,
   Input,
+  Output,
   exec.run,
 ]
 
@@ -191,6 +193,8 @@ fn main() -> u8 {
       io.Error(e) => e.unquoted()
       glue.LibraryError(e) => "{file}: {e.message}"
       exec.RunError(e) => "{e}"
+      worker.OutputClosed(_) =>
+        "this worker's output is closed: its reader has gone, so it takes no more tasks"
       FormatError(e) => "{file}: {e.message}"
       Refusal(e) => "{e.message}"
       DamageFound(e) => "{file}: tasks may have been lost in the damaged sectors at {e.sectors}"

@@ -9,6 +9,7 @@ import server/scenarios {
 import ./fakes { FakeHoles }
 import ./holes { Holes }
 import ./input { Input }
+import ./output { Output }
 
 // test/work.sh checks what real programs read.
 shared type FakeInput {}
@@ -17,7 +18,14 @@ FakeInput is Input {
   fn set(self, _contents: [u8]) fails glue.LibraryError {}
 }
 
-with scenarios, Holes = FakeHoles.new(), Input = FakeInput {}
+// test/closed_output.py tries real pipes and sockets.
+shared type FakeOutput {}
+
+FakeOutput is Output {
+  fn has_lost_reader(self) -> Bool { false }
+}
+
+with scenarios, Holes = FakeHoles.new(), Input = FakeInput {}, Output = FakeOutput {}
 
 fn with_queue(scene: fn()) {
   scenarios.run(main, autostart: false, () => {
@@ -205,6 +213,21 @@ test "a program that can't be started ends the worker" {
     _ = run_command("q add one two")
     expect run_command("q work job").exit_code == 1
     expect run_command("q list") == prints("4096 waiting 1 3\n4128 waiting 0 3\n")
+  })
+}
+
+test "a failed attempt ends a worker whose output has lost its reader, even if it was the last" {
+  with_queue(() => {
+    Exec.register("job", Script { code: 7 })
+    _ = run_command("q add one two")
+    for answer in [false, false, true] { Output.has_lost_reader.answer_next(answer) }
+    ended = run_command("q work {each("job", "--until-empty job")}")
+    expect ended.exit_code == 1
+      and ended.stderr.lines()[2..] == [
+        "shrinkq: task 4096 exited with 7 on attempt 3, so it's set aside",
+        "shrinkq: this worker's output is closed: its reader has gone, so it takes no more tasks",
+      ]
+    expect run_command("q list") == prints("4096 aside 3 3\n4128 waiting 0 3\n")
   })
 }
 

@@ -5,10 +5,14 @@ import sockets
 import system
 import tasks
 import ./input { Input }
+import ./output { Output }
 import ./queue { Handout, Queue, Refusal }
 
 // How long an idle worker waits before it looks for new tasks, or for those of a worker that died.
 const poll_interval = 100ms
+
+// An attempt failed, and so would every other that printed, through no fault of its task.
+pub type OutputClosed {}
 
 // Works until SIGTERM or Ctrl-C, or with `until_empty`, until no task is waiting. A signal lets the
 // running task end, so that a restart doesn't cost it an attempt.
@@ -17,6 +21,10 @@ pub fn run(edit queue: Queue, program: Setting, arguments: [Text], until_empty: 
   claim never uses exec.run except [run_next]
   claim never uses Queue.take_next except [run_next]
   claim never uses Queue.finish except [run_next]
+
+  // Once `run_next` has failed, no more tasks are taken, and the worker fails.
+  claim before run_next(_, _) { run_next never failed }
+  claim if succeeds { run_next never failed }
 
   // A damaged task never ends a worker.
   claim never fails Refusal.damaged
@@ -36,7 +44,8 @@ pub fn run(edit queue: Queue, program: Setting, arguments: [Text], until_empty: 
 }
 
 // Returns false if no task is waiting, or a signal came first. It fails if the program can't be
-// started, and that ends the worker, so a mistyped name doesn't get the whole queue set aside.
+// started, or fails with its output closed. That ends the worker, so neither a mistyped name nor
+// `| head` gets the whole queue set aside.
 fn run_next(edit queue: Queue, command: Command) -> Bool {
   // The program is started at most once, and only on the task that was just handed out.
   claim exec.run.calls.size <= 1
@@ -60,6 +69,18 @@ fn run_next(edit queue: Queue, command: Command) -> Bool {
     not has_program_succeeded() or Queue.finish returned _ or Queue.finish failed Refusal.damaged
   }
 
+  // After a failed attempt, the worker only goes on if its outputs are then found to have readers.
+  claim if succeeds {
+    exec.run never called or has_program_succeeded() or last Output.has_lost_reader returned false
+  }
+
+  claim before Output.has_lost_reader() { exec.run called }
+
+  // It never stops for that reason after a success, or while they have readers.
+  claim if fails OutputClosed(_) {
+    not has_program_succeeded() and Output.has_lost_reader returned true
+  }
+
   taken = queue.take_next() catch io.Error { reason: :canceled, .. } { return false }
   task = taken else return false
   tasks.uncanceled(forever, () => run_task(edit queue, command, task))
@@ -72,6 +93,7 @@ fn run_task(edit queue: Queue, command: Command, task: Handout) {
     queue.finish(task.id) catch Refusal.damaged { give_up(edit queue, task, status) }
   } else {
     give_up(edit queue, task, status)
+    if Output.has_lost_reader() { fail OutputClosed {} }
   }
 
   Input.set([])  // An idle worker doesn't keep its last task in memory.
