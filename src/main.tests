@@ -364,6 +364,22 @@ test "a large task whose first sector is zeroed is reported, and the rest of it 
   })
 }
 
+test "the first worker to go past a damaged sector logs it" {
+  with_queue(() => {
+    Exec.register("job", Script {})
+    _ = run_command("q add --lines", input: List.filled_by(300, i => "{i + 1}\n").join(""))
+    var bytes = read_file_bytes("q") else panic("the queue was created")
+    bytes[4608..5120].fill('?')
+    write_file("q", bytes)
+
+    expect run_command("q work --until-empty job") == CommandResult {
+      stderr: "shrinkq: tasks may have been lost in the damaged sector at 4608\n",
+    }
+
+    expect Exec.calls.size == 284
+  })
+}
+
 test "a worker goes on if the task that it's running is damaged" {
   with_queue(() => {
     code = each(0, 7)
