@@ -71,7 +71,9 @@ that isn't full and is all zeros. So is a sector with a cell that fails its chec
 - `list` and `status` print what they can, name the sector, and exit with 1. To find it, they read all
   of the file that isn't a hole.
 - `show`, `retry` and `done` refuse an id there as damaged, and so does a session.
-- Workers log the sector and go on, and adding still works.
+- A worker or session that goes past the sector logs it before it hands out any later task, and goes
+  on. It does so once in each pass through the queue, and a `retry` starts a new pass.
+- Adding still works.
 - Its block is kept, and so is each block with bytes of a task that started in that sector.
 
 This has limits. If a power cut tears a punch inside a block, the zeros are reported as damage though
@@ -141,7 +143,7 @@ kernel's locks and syncs work, and that nothing else writes the file, not even a
 
 ## What's only tested
 Besides what's named above: the order of tasks, that a task stays with one worker until its lease
-ends, that a valid request is accepted, stopping at a signal, recovery after a kill or a power cut,
+ends, that a valid request is accepted, logging damage, stopping at a signal, recovery after a kill or a power cut,
 and the C code.
 
 The tests compare two workers with a plain list, and cut the power or fail the disk at each change on

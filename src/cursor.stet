@@ -1,15 +1,17 @@
 // Finds the oldest waiting task without reading the whole queue each time. All of this can be
 // worked out again from the file, so none of it is saved.
+import ./cell { cell_size }
 import ./header { first_position }
-import ./sector
+import ./sector { sector_size }
 import ./store { Turn }
 import ./task { Position, Task }
 
 pub type Cursor {
-  frontier: Size = first_position,    // The tasks from here on haven't been looked at.
+  frontier: Size = first_position,    // Nothing from here on has been looked at.
   passed: List<Position> = [],        // the earlier ones that may be waiting again, in order
   held: Map<Position, Task> = Map(),  // the ones that this process has leased
   retries: u32 = 0,                   // the header's, when this last started over
+  logged: Set<Position> = Set(),      // the damaged sectors that have been logged since then
 }
 
 pub fn Cursor.new() -> Cursor { Cursor {} }
@@ -26,7 +28,7 @@ pub fn Cursor.lease_next(edit self, turn: Turn) -> Task? {
   }
 
   if turn.header.retries != @retries {
-    (@frontier, @passed, @retries) = (first_position, [], turn.header.retries)
+    (@frontier, @passed, @logged, @retries) = (first_position, [], Set(), turn.header.retries)
   }
 
   task = try (@lease_passed(turn) else @lease_new(turn))
@@ -48,7 +50,10 @@ pub fn Cursor.release(edit self, turn: Turn, id: Position) {
 fn Cursor.lease_passed(edit self, turn: Turn) -> Task? {
   var index = 0
   while index < @passed.size {
-    if turn.look_up(@passed[index]) is :task(task) and task.may_run(turn.header.max_attempts) {
+    id = @passed[index]
+    found = turn.look_up(id)
+    if found == :damage { @log_damage(id - id % sector_size) }
+    if found is :task(task) and task.may_run(turn.header.max_attempts) {
       if turn.try_lease(task) {
         _ = @passed.remove(index)
         return task
@@ -67,7 +72,12 @@ fn Cursor.lease_new(edit self, turn: Turn) -> Task? {
   while turn.next_block(@frontier) is some(block) {
     for task in block.tasks {
       if task.position < @frontier { continue }
-      @frontier = sector.end_of(task.position, task.size)
+      for at in block.damage {
+        if at <= task.position { @log_damage(at) }
+      }
+
+      // The rest of the task may have damage in it, so the search doesn't jump to its end.
+      @frontier = task.position + cell_size
       if not task.may_run(turn.header.max_attempts) or @holds(task.position) { continue }
       if turn.try_lease(task) { return task }
 
@@ -75,12 +85,15 @@ fn Cursor.lease_new(edit self, turn: Turn) -> Task? {
       @passed.push(task.position)
     }
 
-    for at in block.damage {
-      Log.line("shrinkq: tasks may have been lost in the damaged sector at {at}")
-    }
-
+    for at in block.damage { @log_damage(at) }
     @frontier = max(@frontier, block.at + block.size)
   }
 
   none
+}
+
+fn Cursor.log_damage(edit self, at: Position) {
+  if @logged.add(at) {
+    Log.line("shrinkq: tasks may have been lost in the damaged sector at {at}")
+  }
 }
