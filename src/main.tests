@@ -380,6 +380,32 @@ test "the first worker to go past a damaged sector logs it" {
   })
 }
 
+test "damage ahead of a running worker is logged, and later tasks are added and run as usual" {
+  scenarios.run(main, autostart: false, () => {
+    Exec.register("job", Script { steps: [:sleep(10s)] })
+    _ = run_command("q create --max-attempts 2")
+    expect run_command("q add {"a".repeat(496)} {"b".repeat(496)} last")
+      == prints("4096\n4608\n5120\n")
+
+    process = start_command("q work --until-empty job")
+    _ = tasks.sleep(1s)
+    zero_sector(4608)
+    expect process.wait_for_exit(1m) == 0 and Exec.calls.size == 2
+    expect process.stderr() == "shrinkq: tasks may have been lost in the damaged sector at 4608\n"
+    for command in ["show", "done"] {
+      expect run_command("q {command} 4608") == refuses("it's damaged")
+    }
+
+    expect run_command("q add one two") == prints("5152\n5184\n")
+    Exec.register("failing", Script { code: 141 })
+    expect run_command("q work --until-empty failing").exit_code == 0
+    expect run_command("q list") == CommandResult {
+      ..refuses("q: tasks may have been lost in the damaged sectors at [4608]"),
+      stdout: "5152 aside 2 3\n5184 aside 2 3\n",
+    }
+  })
+}
+
 test "a worker goes on if the task that it's running is damaged" {
   with_queue(() => {
     code = each(0, 7)

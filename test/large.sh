@@ -31,3 +31,18 @@ head -c 200000000 /dev/urandom > large
 expect "$("$PROGRAM" one list)" ""
 [ "$(field one file-bytes)" -gt 200000000 ]
 [ "$(field one disk-bytes)" -le 16384 ]
+
+echo "a task of 200 MB whose first sector is zeroed, and one near its end"
+"$PROGRAM" lost create
+"$PROGRAM" lost add < large > /dev/null
+for sector in 8 400000; do
+  dd if=/dev/zero of=lost bs=512 seek=$sector count=1 conv=notrunc status=none
+done
+before=$(cksum < lost)
+expect "$("$PROGRAM" lost list 2>&1 || echo "exit $?")" \
+  "shrinkq: lost: tasks may have been lost in the damaged sectors at [4096, 204800000]
+exit 1"
+expect "$("$PROGRAM" lost work --until-empty false 2>&1)" \
+  "shrinkq: tasks may have been lost in the damaged sector at 4096
+shrinkq: tasks may have been lost in the damaged sector at 204800000"
+expect "$(cksum < lost)" "$before"
