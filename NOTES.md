@@ -1,20 +1,10 @@
 # Notes
 
 ## Open questions
-- **Which interface?** The spec gives none. This is a command, with a line protocol for workers that
-  hold several tasks at once.
-- **How often is "too often"?** It's chosen when the queue is created, and is 3 attempts by default.
-- **Who is blamed when a worker dies holding several tasks?** Each has used an attempt, since the
-  queue can't tell which one was at fault. So a task that keeps killing its worker can get its
-  companions set aside too. They're kept, and can be retried.
-- **May a killed worker's program overlap the next attempt?** The lease ends with the worker, and the
-  program's processes are killed a moment later. The lease could last until they're gone, if each
-  program were given a descriptor of the queue, through which it could read other tasks.
-- **Should `list` and `status` sync what they report?** They leave out a task whose done mark isn't on
-  the disk yet, and a power cut can bring it back. To be sure, they'd have to write every mark again.
-- **Will sessions hold thousands of tasks at once?** Each `take` checks every task that other workers
-  hold. Two sessions need about 7 s to take 1,000 each, where one takes 2,000 in 0.3 s. Avoiding that
-  needs a record of the workers in the file, or a looser rule 5.
+- **Is it worth reading the middle of a large task to find damage?** Any zeroed sector has to be named
+  and logged, so `list` and `status` read every block that isn't a hole. So does a worker, once in
+  each pass, even if another worker is running that task. That's about 0.5 s for each GB in the cache,
+  and others wait meanwhile. Without it, such damage would only show when the task is taken or shown.
 
 ## Rules that must always hold
 1. No byte of an unfinished task is ever punched out, even if the task has been set aside.
@@ -35,8 +25,8 @@
 - There's no time limit on a task. A worker that hangs keeps its task until it's killed.
 - After SIGTERM or Ctrl-C, a worker only finishes the attempt that it has already counted.
 - A program that can't be started ends its worker, and costs the one task an attempt.
-- A TCP reader is only known to have gone once something has been sent to it, and a UDP one may never be.
-  A full disk, or a terminal that has hung up, doesn't count as a lost reader.
+- A TCP reader is only known to have gone once something has been sent to it, and a UDP one may never
+  be. A full disk, or a terminal that has hung up, doesn't count as a lost reader.
 - Whatever a task's program leaves running is killed when it exits, and its own exit code decides.
 - A task is confirmed as done by `done`, by a session's reply of `done`, even to `fail`, and by
   "it's done" from `show` or `retry`. What `list` or `status` says may not be on the disk yet.
@@ -47,7 +37,8 @@
 - The header's block and a last block that isn't full are never punched out.
 - A punch that fails is logged, and the task is still done. Each worker, as it starts, frees any space
   that a failure, a kill or a copy of the file has left in use.
-- A task whose payload is damaged is set aside, and never handed out.
+- A task whose payload is damaged is set aside, and never handed out. No program runs on it, so that
+  doesn't stop a worker whose output has lost its reader.
 - A damaged cell only hides the rest of its sector. The tasks before it are still found.
 - If a task's cell is damaged while its program runs, the worker logs how the program ended and goes
   on. The task isn't marked as done.

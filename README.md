@@ -53,7 +53,8 @@ attempt stays counted. A program that exits with 0 still finishes its task, and 
 A worker that holds several tasks at once starts `session` and writes lines to it. `take` is answered
 by `task ID ATTEMPT SIZE`, the task's bytes and a newline, or by `empty`. `done ID` is answered by
 `done` once that's on disk, and `fail ID` by the task's new status. A refusal is `error` and a reason.
-Tasks that a session still holds when it ends count as failed.
+Tasks that a session still holds when it ends count as failed, so each has used an attempt. `take`
+checks every task that other workers hold, so it may slow down when they hold thousands.
 ```console
 $ shrinkq jobs.q retry 4128
 $ printf 'take\ndone 4128\ntake\n' | shrinkq jobs.q session

@@ -133,7 +133,7 @@ fn attempt(command: Command, task: Handout) -> exec.ExitStatus {
     env: variables_for(task),
 
     // Whatever the program starts is killed when it or this worker ends. If the worker is killed,
-    // that comes a moment after its lease has ended (see NOTES.md).
+    // that comes a moment after its lease has ended (see README.md).
     group: :tree(0s),
   }
 
