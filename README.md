@@ -125,13 +125,13 @@ kernel's locks and syncs work, and that nothing else writes the file, not even a
   all those that were found in any of its sectors. Finding every task in a sector, and looking at
   every block that may have become free, are only tested.
 - **Zeros.** When a block is read, each sector of zeros is found to be damaged, unless the block is
-  whole and all zeros. A scan never skips a last block that isn't full. That `list` and `status` read
-  every other block that isn't a hole, and name what's found, is only tested.
+  whole and all zeros. A jump over holes never skips a last block that isn't full. That `list`,
+  `status` and workers read every block that isn't a hole, and name what they find, is only tested.
 - **Workers.** A program is started at most once for each handout, and inherits the input that
-  src/input.c was last asked to make, from that task's payload. The task is only finished if the program
-  exits with 0. Then it is, unless the worker fails or the queue refuses the task as damaged. That
-  refusal never ends a worker. After a failed attempt, a worker only takes another task if
-  src/output.c then says that its outputs have readers. It never stops for that after a success.
+  src/input.c was last asked to make, from that task's payload. The task is only finished if the
+  program exits with 0. Then it is, unless the worker fails or the queue refuses the task as damaged.
+  That refusal never ends a worker. After its program fails, a worker only takes another task if
+  src/output.c then says that no reader has gone. It never stops for a lost reader after a success.
 - **Sessions and commands.** A session only finishes a task that a `done` request names. It only
   answers `done`, or sends a task, once the queue has confirmed that task or handed it out. The
   commands `done` and `retry` only succeed once the queue has confirmed them. Reading a request, and
@@ -144,13 +144,14 @@ kernel's locks and syncs work, and that nothing else writes the file, not even a
 
 ## What's only tested
 Besides what's named above: the order of tasks, that a task stays with one worker until its lease
-ends, that a valid request is accepted, logging damage, stopping at a signal, recovery after a kill or a power cut,
-and the C code.
+ends, that a valid request is accepted, logging damage, stopping at a signal, recovery after a kill or
+a power cut, and the C code.
 
 The tests compare two workers with a plain list, and cut the power or fail the disk at each change on
 a simulated disk. The scripts in test/ run the built program on real files. They kill workers at
 random, crash their programs, put a fault in each system call of src/holes.c, close their pipes and
-sockets, and skip a terabyte of holes. src/sample.q is a queue from an earlier build, which has to stay readable.
+sockets, and skip a terabyte of holes. src/sample.q is a queue from an earlier build, which has to
+stay readable.
 
 ## What's checked at run time
 The checksums of the header, of each cell and of each payload, and that src/holes.c has opened the
