@@ -1,12 +1,12 @@
 // Runs two workers on generated steps, beside a plain list that's written from the spec.
-import system { FakeDisk }
+import system { FakeDisk, FakeLog }
 import ./fakes { FakeHoles }
 import ./holes { Holes }
 import ./queue { Queue }
 import ./store
 import ./task { Status }
 
-with Fs, Disk, FileInfo, FileControl = FakeDisk.new(), Holes = FakeHoles.new()
+with Fs, Disk, FileInfo, FileControl = FakeDisk.new(), Holes = FakeHoles.new(), Log = FakeLog.new()
 
 const max_attempts = 2
 
@@ -47,7 +47,16 @@ fn Plain.status(self) -> Status {
   if @attempts == max_attempts { :set_aside } else { :waiting }
 }
 
-type World { workers: List<Queue>, tasks: List<Plain> = [] }
+type World {
+  workers: List<Queue>,
+  tasks: List<Plain> = [],
+  torn: List<Size> = [],    // the zeroed sectors of the blocks whose punch a power cut tore
+  kept: Set<Size> = Set(),  // the blocks that are never given back because of those
+}
+
+fn is_zeros(file: [u8], at: Size, size: Size) -> Bool {
+  at + size <= file.size and file[at..at + size].all(byte => byte == 0)
+}
 
 fn World.apply(edit self, step: Step) {
   match step {
@@ -70,6 +79,12 @@ fn World.apply(edit self, step: Step) {
     }
     :finish(worker, pick) => if not @tasks.is_empty() {
       edit task = @tasks[Int(pick) % @tasks.size]
+      if @torn.has(task.id - task.id % 512) {
+        expect task.is_done
+        expect @workers[worker].finish(task.id) fails queue.Refusal.damaged
+        return
+      }
+
       @workers[worker].finish(task.id)
       (task.is_done, task.holder) = (true, none)
     }
@@ -88,10 +103,32 @@ fn World.apply(edit self, step: Step) {
     }
     :kill(worker) => @restart(worker)
     :cut_power(seed) => {
+      before = copy Fs.files["q"]
       Disk.restart(seed)
+      @note_torn_punches(before)
       for worker in 0..2 { @restart(worker) }
     }
   }
+}
+
+fn World.note_torn_punches(edit self, before: [u8]) {
+  file = Fs.files["q"]
+  for block in 4096..file.size by 4096 {
+    if is_zeros(file, block, 4096) { continue }
+    if is_zeros(before, block, 4096) {
+      for at in block..block + 4096 by 512 {
+        if is_zeros(file, at, 512) {
+          @torn.push(at)
+          _ = @kept.add(block)
+        }
+      }
+    }
+
+    inside = @tasks.filter(task => task.id < block + 4096 and task.end > block)
+    if inside.any(task => @torn.has(task.id - task.id % 512)) { _ = @kept.add(block) }
+  }
+
+  @torn.sort()
 }
 
 fn World.restart(edit self, worker: Worker) {
@@ -105,17 +142,17 @@ fn World.restart(edit self, worker: Worker) {
 fn World.compare(self) {
   unfinished = @tasks.filter(task => not task.is_done)
   survey = @workers[1].survey()
-  expect survey.damage.is_empty()
+  expect survey.damage.map(at => Size(at)) == @torn
   expect survey.unfinished.map(entry => (Int(entry.task.position), entry.status))
     == unfinished.map(task => (Int(task.id), task.status()))
   for task in unfinished { expect @workers[1].payload(task.id) == task.payload }
 
-  // A whole block is a hole exactly if no unfinished task has a byte in it.
+  // A whole block is a hole exactly if no unfinished task has a byte in it, and no damage keeps it.
   file = Fs.files["q"]
   zeros = [u8(0); 4096]
   for at in 4096..file.size - 4095 by 4096 {
     is_needed = unfinished.any(task => task.id < at + 4096 and task.end > at)
-    expect (file[at..at + 4096] != zeros[..]) == is_needed
+    expect (file[at..at + 4096] != zeros[..]) == (is_needed or @kept.has(at))
   }
 }
 
@@ -123,6 +160,27 @@ test "the queue agrees with a plain list" (lengths: [Length; 4], steps: Steps) {
   store.create("q", max_attempts)
   var world = World { workers: [queue.open("q"), queue.open("q")] }
   for length in lengths { world.apply(:add(length)) }
+  for step in steps {
+    world.apply(step)
+    world.compare()
+  }
+}
+
+test "the queue agrees with a plain list after a power cut that may tear a punch" {
+  store.create("q", max_attempts)
+  var world = World { workers: [queue.open("q"), queue.open("q")] }
+  var steps = List.filled(each(0, 8), Step.add(:empty))
+  long = u8(steps.size)
+  steps.extend([
+    :add(:long),
+    :finish(0, long),
+    :cut_power(u8(each(0..32))),
+    :finish(1, long),
+    :add(:long),
+    :finish(1, long + 1),
+    :kill(0),
+  ])
+
   for step in steps {
     world.apply(step)
     world.compare()
