@@ -21,23 +21,19 @@ pub fn is_hole(bytes: [u8]) -> Bool {
 pub fn parse(bytes: [u8], at: Position) -> Block {
   claim result.at == at and result.size == bytes.size
 
-  // A sector of zeros is damage, unless the block is whole and all zeros.
-  claim if bytes.size != block_size or not sector.is_zeros(bytes) {
-    every offset in 0..bytes.size {
-      if offset % sector_size == 0 and sector.is_zeros(sector_of(bytes, offset)) {
-        result.damage.has(at + offset)
-      }
-    }
-  }
-
   // Unless it's a hole, every sector is read, and nothing that's found there is left out.
   claim is_hole(bytes) or sector.parse.calls.size == bytes.size.ceil_div(sector_size)
   claim before sector.parse(part, start) {
     offset = sector.parse.calls.size * sector_size
-    start == at + offset and part == sector_of(bytes, offset)
+    start == at + offset and part == bytes[offset..min(offset + sector_size, bytes.size)]
   }
 
   claim every sector.parse(_, start) returned found { result.includes(found, start) }
+
+  // Each of those sectors that's all zeros is damage.
+  claim every sector.parse(part, start) returned _ {
+    if not part.is_empty() and sector.is_zeros(part) { result.damage.has(start) }
+  }
 
   var block = Block { at, size: bytes.size }
   if is_hole(bytes) { return block }
@@ -55,10 +51,6 @@ pub fn parse(bytes: [u8], at: Position) -> Block {
   }
 
   block
-}
-
-spec fn sector_of(bytes: [u8], offset: Int) -> [u8] {
-  bytes[offset..min(offset + sector_size, bytes.size)]
 }
 
 spec fn Block.includes(self, found: Sector, at: Position) -> Bool {
