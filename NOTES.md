@@ -1,10 +1,7 @@
 # Notes
 
 ## Open questions
-- **Is it worth reading the middle of a large task to find damage?** Any zeroed sector has to be named
-  and logged, so `list` and `status` read every block that isn't a hole. So does a worker, once in
-  each pass, even if another worker is running that task. That's about 0.5 s for each GB in the cache,
-  and others wait meanwhile. Without it, such damage would only show when the task is taken or shown.
+None.
 
 ## Rules that must always hold
 1. No byte of an unfinished task is ever punched out, even if the task has been set aside.
@@ -19,9 +16,17 @@
 7. A zeroed sector outside a whole block of zeros never makes a task count as done, or gets its bytes
    punched out.
 8. A worker whose output has lost its reader fails one more attempt at most.
+9. No task is handed out before its time, through any kill or power cut, unless someone retries it.
+10. A delayed task is kept byte for byte, and is offered once it's due, with no restart needed.
+11. Waiting uses no attempt, and `retry --all` never brings back a task that's done.
 
 ## Other rules
-- A task that failed is offered again at once, ahead of newer ones. A retried task keeps its place too.
+- A task that failed is offered again ahead of newer ones, at once unless the queue has a retry delay.
+  A retried task keeps its place too.
+- `--delay` counts from when the add has read its input and got its turn at the file.
+- A delayed task that's retried keeps its count, so its next wait is still twice the last.
+- `work --drain` doesn't wait for a task that another worker is running, even if that then fails.
+- `retry --all` doesn't read payloads, so it also retries a task whose payload is damaged.
 - There's no time limit on a task. A worker that hangs keeps its task until it's killed.
 - After SIGTERM or Ctrl-C, a worker only finishes the attempt that it has already counted.
 - A program that can't be started ends its worker, and costs the one task an attempt.
