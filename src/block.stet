@@ -66,5 +66,5 @@ pub fn start_of(at: Size) -> Size { at - at % block_size }
 // The next block in which a task can start. This skips the middle of a large task.
 pub fn Block.next_start(self) -> Size {
   last = @tasks.last() else return @at + block_size
-  max(@at + block_size, start_of(sector.end_of(last.position, last.size)))
+  max(@at + block_size, start_of(sector.end_of_task(last)))
 }

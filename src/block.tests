@@ -3,7 +3,7 @@ fn blocks_of(sizes: [Size]) -> List<Block> {
   var file = List<u8>()
   for size in sizes {
     position = file.size
-    sector.lay_out(edit file, position, List.filled(size, u8(1)))
+    sector.lay_out(edit file, position, List.filled(size, u8(1)), :absent)
   }
 
   List.filled_by(

@@ -2,35 +2,88 @@
 //
 //   a task          kind: 1   attempts: 1   size: 6   payload's CRC: 4   check: 4
 //   a continuation  kind: 1   owner's position: 7     bytes here: 4      check: 4
+//   padding         kind: 1   zeros: 11                                  check: 4
+//   a time          microseconds since 1970: 8        a tag: 4           check: 4
+//
+// A task with a timer has kinds of its own, and its time is the next cell. That has a separate
+// check, so damage to it doesn't hide the task.
 //
 // The check leaves out a task's first two bytes. So finishing a task or counting an attempt changes
 // a single byte, and a write that stops partway can't spoil the cell. The check does cover the
 // cell's position, so a cell that's copied elsewhere isn't valid there.
 import crc
-import ./task { PayloadSize, Position, Task }
+import ./task { PayloadSize, Position, Task, Timer }
 
 pub const cell_size = 16
 
-// These two differ in every bit, so damage is unlikely to turn one into the other.
+// The two of each pair differ in every bit, so damage is unlikely to turn one into the other.
 const unfinished_kind = 0x55
 const done_kind = 0xaa
+const timed_unfinished_kind = 0x33
+const timed_done_kind = 0xcc
 
 const continuation_kind = 0x0f
+const padding_kind = 0xf0
+
+// This keeps zeros from passing for a time, wherever they are.
+const time_tag: u32 = 0x454d_4954
 
 pub type Cell =
   | task(Task)
   | continuation(owner: Position, size: u32)  // More of the payload of the task at `owner`.
+  | padding  // Fills a sector whose last cell leaves no room for a task's time.
+
+// The size of a task's cell, along with its time if it has one.
+pub fn head_size(timer: Timer) -> Size {
+  if timer == :absent { cell_size } else { 2 * cell_size }
+}
+
+// A task's cell, along with its time if it has one.
+pub fn encode_head(task: Task) -> List<u8> {
+  claim result.size == head_size(task.timer)
+  claim decode(result, task.position) == :task(task)
+
+  first = encode(:task(task), task.position)
+  if task.timer == :absent { return copy first[..] }
+  concat([first, encode_time(task)])
+}
 
 pub fn encode(cell: Cell, at: Position) -> [u8; cell_size] {
   match cell {
     :task(task) => {
-      var bytes = with_check(u64(task.size) << 16, task.checksum, at)
-      bytes[0] = if task.is_done { done_kind } else { unfinished_kind }
+      is_timed = task.timer != :absent
+      var bytes = with_check(fixed_word(u64(task.size), is_timed), task.checksum, at)
+      bytes[0] = kind_of(is_timed, task.is_done)
       bytes[1] = task.attempts
       bytes
     }
     :continuation(owner, size) => with_check((u64(owner) << 8) | continuation_kind, size, at)
+    :padding => with_check(padding_kind, 0, at)
   }
+}
+
+table kind_of(is_timed: Bool, is_done: Bool) -> u8 {
+  false | false => unfinished_kind
+  false | true  => done_kind
+  true  | false => timed_unfinished_kind
+  true  | true  => timed_done_kind
+}
+
+// What the check covers of a task's first eight bytes.
+fn fixed_word(size: u64, is_timed: Bool) -> u64 {
+  (size << 16) | if is_timed { 1 } else { 0 }
+}
+
+// A time that was damaged stays so.
+pub fn encode_time(task: Task) -> [u8; cell_size] {
+  :until(time) = task.timer else return [u8(0); cell_size]
+  with_check(u64.wrap(time.micros()), time_tag, task.position)
+}
+
+fn decode_time(bytes: [u8], owner: Position) -> Timer {
+  (word, tag, check) = (bytes.load_le64(0), bytes.load_le32(8), bytes.load_le32(12))
+  if tag != time_tag or check != check_of(word, tag, owner) { return :damaged }
+  :until(Moment.checked_from_micros(Int.wrap(word)) else return :damaged)
 }
 
 // Returns none if the bytes aren't a cell that was written at this position.
@@ -43,10 +96,17 @@ pub fn decode(bytes: [u8], at: Position) -> Cell? {
     return :continuation(Position(Int(word >> 8)), detail)
   }
 
+  if kind == padding_kind and check == check_of(word, detail, at) { return :padding }
+
   size = word >> 16
-  if kind != unfinished_kind and kind != done_kind { return none }
-  if check != check_of(size << 16, detail, at) { return none }
-  :task(Task(at, PayloadSize(Int(size)), detail, attempts: bytes[1], is_done: kind == done_kind))
+  is_timed = kind == timed_unfinished_kind or kind == timed_done_kind
+  is_done = kind == done_kind or kind == timed_done_kind
+  if kind != kind_of(is_timed, is_done) { return none }
+  if check != check_of(fixed_word(size, is_timed), detail, at) { return none }
+  if is_timed and bytes.size < 2 * cell_size { return none }
+
+  timer = if is_timed { decode_time(bytes[cell_size..], at) } else { Timer.absent }
+  :task(Task(at, PayloadSize(Int(size)), detail, attempts: bytes[1], is_done, timer))
 }
 
 fn with_check(word: u64, detail: u32, at: Position) -> [u8; cell_size] {
@@ -66,5 +126,5 @@ fn check_of(word: u64, detail: u32, at: Position) -> u32 {
 }
 
 pub proof fn a_task_reads_back(task: Task) {
-  claim decode(encode(:task(task), task.position), task.position) == :task(task)
+  claim decode(encode_head(task), task.position) == :task(task)
 }

@@ -6,6 +6,7 @@ import glue
 import io
 import system
 import unix
+import ./cell
 import ./header { FormatError }
 import ./holes { Holes }
 import ./input { Input }
@@ -75,6 +76,7 @@ claim never uses files except [
 // The task keeps its place and its payload, and if it's done, it stays done.
 spec fn may_replace(found: Task, saved: Task) -> Bool {
   (saved.position, saved.size, saved.checksum) == (found.position, found.size, found.checksum)
+    and cell.head_size(saved.timer) == cell.head_size(found.timer)
     and (saved.is_done or not found.is_done)
 }
 

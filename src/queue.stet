@@ -153,7 +153,7 @@ pub fn Queue.finish(edit self, id: Position) {
       var task = copy found
       task.finish()
       turn.save(task)
-      reclaim.commit_and_punch(turn, id, sector.end_of(id, task.size))
+      reclaim.commit_and_punch(turn, id, sector.end_of_task(task))
     } else {
       turn.commit()
     }

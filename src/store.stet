@@ -167,7 +167,7 @@ spec fn lie_between(positions: [Position], payloads: [[u8]], from: Int, to: Int)
     from <= positions[i]
       and positions[i] % cell.cell_size == 0
       and payloads[i].size < 1 << 48
-      and sector.end_of(positions[i], payloads[i].size) <= next <= to
+      and sector.end_of(positions[i], payloads[i].size, :absent) <= next <= to
   }
 }
 
@@ -184,8 +184,8 @@ fn Turn.write_tasks(self, payloads: [[u8]]) -> (List<Position>, End) {
     invariant lie_between(positions, payloads[..index], @header.end, end)
 
     size = PayloadSize.of(payload.size) else fail @file.error(:too_large)
-    next = End.of(sector.end_of(end, size)) else fail @file.error(:too_large)
-    sector.lay_out(edit pending, end, payload)
+    next = End.of(sector.end_of(end, size, :absent)) else fail @file.error(:too_large)
+    sector.lay_out(edit pending, end, payload, :absent)
     positions.push(end)
     end = next
 
@@ -270,19 +270,21 @@ pub fn Turn.look_up(self, position: Position) -> Found {
 pub fn Turn.payload(self, task: Task) -> List<u8>? {
   claim if succeeds and result is some(payload) { sector.is_payload_of(task, payload) }
 
-  end = sector.end_of(task.position, task.size)
+  end = sector.end_of_task(task)
   if end > @header.end { return none }
   sector.gather(task, @read(task.position, end - task.position))
 }
 
-// Overwrites a task's cell. It's only durable after `commit`.
+// Overwrites a task's cell and its time. It's only durable after `commit`.
 pub fn Turn.save(self, task: Task) {
   claim if succeeds { io.File.write_at returned _ }
   claim before io.File.write_at(_, at, bytes) {
-    at == task.position and bytes.size == cell.cell_size and cell.decode(bytes, at) == :task(task)
+    at == task.position
+      and bytes.size == cell.head_size(task.timer)
+      and cell.decode(bytes, at) == :task(task)
   }
 
-  @file.write_at(task.position, cell.encode(:task(task), task.position))
+  @file.write_at(task.position, cell.encode_head(task))
 }
 
 pub fn Turn.punch(self, at: Size, size: Size) { Holes.punch(@holes, at, size) }
@@ -317,4 +319,4 @@ pub fn Turn.is_leased_elsewhere(self, task: Task) -> Bool {
   }
 }
 
-fn stored_size(task: Task) -> Int { sector.end_of(task.position, task.size) - task.position }
+fn stored_size(task: Task) -> Int { sector.end_of_task(task) - task.position }

@@ -9,6 +9,9 @@ pub type PayloadSize = Int where 0 <= it < 1 << 48
 // The count is one byte, so that it can be changed atomically.
 pub type MaxAttempts = u8 where it >= 1
 
+// When a task may next be handed out. Whether it has room for a time is settled when it's added.
+pub type Timer = absent | until(Moment) | damaged
+
 pub table Status | label: Str {
   waiting        | "waiting"
   running        | "running"
@@ -22,6 +25,7 @@ pub type Task {
   pub readonly checksum: u32,
   pub readonly attempts: u8,
   pub readonly is_done: Bool,
+  pub readonly timer: Timer,
 }
   // A task that's done stays done.
   claim every method {
@@ -33,6 +37,9 @@ pub type Task {
     @position == old @position and @size == old @size and @checksum == old @checksum
   }
 
+  // It never gains or loses the room for a time.
+  claim every method { (@timer == :absent) == (old @timer == :absent) }
+
 pub Task is Equal
 
 pub fn Task.new(
@@ -41,8 +48,9 @@ pub fn Task.new(
   checksum: u32,
   attempts: u8 = 0,
   is_done: Bool = false,
+  timer: Timer = :absent,
 ) -> Task {
-  Task { position, size, checksum, attempts, is_done }
+  Task { position, size, checksum, attempts, is_done, timer }
 }
 
 // Being set aside isn't stored. It follows from the count, so the write that counts the last
