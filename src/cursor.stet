@@ -1,5 +1,6 @@
 // Finds the oldest waiting task without reading the whole queue each time. All of this can be
 // worked out again from the file, so none of it is saved.
+import sorted { SortedSet }
 import ./cell { cell_size }
 import ./header { first_position }
 import ./sector { sector_size }
@@ -7,8 +8,15 @@ import ./store { Turn }
 import ./task { Position, Task }
 
 pub type Cursor {
-  frontier: Size = first_position,    // Nothing from here on has been looked at.
-  passed: List<Position> = [],        // the earlier ones that may be waiting again, in order
+  frontier: Size = first_position,  // Nothing from here on has been looked at.
+
+  // The earlier ones that may be waiting again.
+  passed: SortedSet<Position> = SortedSet(),
+
+  // The earlier ones that can't be waiting before a time, soonest first. They aren't read again
+  // until then, so whoever makes a task's time earlier has to call `Turn.announce_retry`.
+  delayed: SortedSet<(Moment, Position)> = SortedSet(),
+
   held: Map<Position, Task> = Map(),  // the ones that this process has leased
   retries: u32 = 0,                   // the header's, when this last started over
   logged: Set<Position> = Set(),      // the damaged sectors that have been logged since then
@@ -20,15 +28,18 @@ pub fn Cursor.holds(self, id: Position) -> Bool { @held.has(id) }
 
 // Leases the oldest waiting task, if there is one.
 pub fn Cursor.lease_next(edit self, turn: Turn) -> Task? {
-  claim if succeeds and result is some(task) { task.may_run(turn.header.max_attempts) }
+  claim if succeeds and result is some(task) { task.may_run(turn.header.max_attempts, turn.now) }
 
   // The task is as it has just been read from the file, and the kernel has granted the lease.
   claim if succeeds and result is some(task) {
     store.was_read(task) and any Turn.try_lease(_, leased) returned true { leased == task }
   }
 
-  if turn.header.retries != @retries {
-    (@frontier, @passed, @logged, @retries) = (first_position, [], Set(), turn.header.retries)
+  if turn.header.retries != @retries { self = Cursor { held: @held, retries: turn.header.retries } }
+
+  while @delayed.first() is some((time, id)) and time <= turn.now {
+    _ = @passed.add(id)
+    _ = @delayed.pop_first()
   }
 
   task = try (@lease_passed(turn) else @lease_new(turn))
@@ -42,27 +53,17 @@ pub fn Cursor.release(edit self, turn: Turn, id: Position) {
   turn.end_lease(task)
 
   // After a retry the frontier may be behind this task again, with older ones still to come.
-  if id < @frontier {
-    @passed.insert(@passed.partition_point(position => position < id), id)
-  }
+  if id < @frontier { _ = @passed.add(id) }
 }
 
 fn Cursor.lease_passed(edit self, turn: Turn) -> Task? {
-  var index = 0
-  while index < @passed.size {
-    id = @passed[index]
+  var from = 0
+  while @passed.iter().at_least(from).next() is some(id) {
+    from = id + 1
+    _ = @passed.remove(id)
     found = turn.look_up(id)
     if found == :damage { @log_damage(id - id % sector_size) }
-    if found is :task(task) and task.may_run(turn.header.max_attempts) {
-      if turn.try_lease(task) {
-        _ = @passed.remove(index)
-        return task
-      }
-
-      index += 1
-    } else {
-      _ = @passed.remove(index)
-    }
+    if found is :task(task) and @lease_or_note(turn, task) { return task }
   }
 
   none
@@ -78,11 +79,7 @@ fn Cursor.lease_new(edit self, turn: Turn) -> Task? {
 
       // The rest of the task may have damage in it, so the search doesn't jump to its end.
       @frontier = task.position + cell_size
-      if not task.may_run(turn.header.max_attempts) or @holds(task.position) { continue }
-      if turn.try_lease(task) { return task }
-
-      // Another worker has it, but may fail or be killed.
-      @passed.push(task.position)
+      if not @holds(task.position) and @lease_or_note(turn, task) { return task }
     }
 
     for at in block.damage { @log_damage(at) }
@@ -90,6 +87,20 @@ fn Cursor.lease_new(edit self, turn: Turn) -> Task? {
   }
 
   none
+}
+
+// Leases the task if it's waiting. If it may be later, this notes when to look at it again.
+fn Cursor.lease_or_note(edit self, turn: Turn, task: Task) -> Bool {
+  if task.may_run(turn.header.max_attempts, turn.now) {
+    if turn.try_lease(task) { return true }
+
+    // Another worker has it, but may fail or be killed.
+    _ = @passed.add(task.position)
+  } else if task.delayed_until(turn.header.max_attempts, turn.now) is some(time) {
+    _ = @delayed.add((time, task.position))
+  }
+
+  false
 }
 
 fn Cursor.log_damage(edit self, at: Position) {

@@ -13,6 +13,7 @@ import ./input { Input }
 import ./output { Output }
 import ./queue { Queue, Refusal, Survey }
 import ./reclaim
+import ./schedule { Delay, Start, Time }
 import ./session
 import ./store { Store, Turn }
 import ./task { MaxAttempts, Position, Status, Task }
@@ -32,7 +33,7 @@ claim before io.File.resize(_, size) inside Store.with_turn {
   last store.read_header returned found and size == found.end
 }
 
-claim before Turn.write_tasks(turn, _) inside Store.with_turn {
+claim before Turn.write_tasks(turn, _, _) inside Store.with_turn {
   last store.read_header returned found and turn.header.end == found.end
 }
 
@@ -91,7 +92,8 @@ type Command =
   | done(id: Position)  // mark a task as done
   | retry(id: Position)  // offer a task that was set aside again
   | status  // count the unfinished tasks, and the bytes that the file takes up
-  | list  // print each unfinished task's id, status, attempts and size
+  // print each unfinished task's id, status, attempts and size, and its time if it's delayed
+  | list
   | show(id: Position)  // print an unfinished task
 
 data Create {
@@ -99,7 +101,13 @@ data Create {
 }
 
 data Add {
-  lines: Bool,  // make a task of each line of standard input
+  lines: Bool,    // make a task of each line of standard input
+  delay: Delay?,  // hold the tasks back for this long
+  at: Time?,      // hold the tasks back until a time in UTC, such as 2099-01-01T00:00:00Z
+} where delay is none or at is none, "--delay can't be used with --at"
+
+fn Add.start(self) -> Start {
+  if @at is some(time) { :at(time.moment) } else { :after(@delay else 0) }
 }
 
 data Work {
@@ -108,6 +116,7 @@ data Work {
 
 Options is cli.Cli { file as "FILE", command as "COMMAND" }
 Create is cli.Cli { max_attempts as "--max-attempts N" }
+Add is cli.Cli { delay as "--delay SECONDS", at as "--at TIME" }
 
 type DamageFound { sectors: List<Position> }
 
@@ -145,10 +154,10 @@ fn add(queue: Queue, arguments: [Text], options: Add) {
 
   ids = if not arguments.is_empty() {
     tasks = arguments.map(argument => system.raw_name_bytes(argument))
-    queue.add(tasks.map(task => task[..]))
+    queue.add(tasks.map(task => task[..]), options.start())
   } else {
     input = io.read_stdin()
-    queue.add(if options.lines { input.lines() } else { [input[..]] })
+    queue.add(if options.lines { input.lines() } else { [input[..]] }, options.start())
   }
 
   io.with_stdout(print => for id in ids { print("{id}\n") })
@@ -157,7 +166,14 @@ fn add(queue: Queue, arguments: [Text], options: Add) {
 fn print_list(survey: Survey) {
   io.with_stdout(
     print => for entry in survey.unfinished {
-      print("{entry.task.position} {entry.status.label} {entry.task.attempts} {entry.task.size}\n")
+      (task, status) = (entry.task, entry.status)
+      due = if status == :delayed and task.timer is :until(moment) {
+        " {Time { moment }}"
+      } else {
+        ""
+      }
+
+      print("{task.position} {status.label} {task.attempts} {task.size}{due}\n")
     }
   )
 
@@ -166,7 +182,7 @@ fn print_list(survey: Survey) {
 
 fn print_status(survey: Survey, file: unix.Metadata) {
   io.with_stdout(print => {
-    for status in [Status.waiting, :running, :set_aside] {
+    for status in [Status.waiting, :running, :delayed, :set_aside] {
       print("{status.label} {survey.unfinished.count(entry => entry.status == status)}\n")
     }
 
@@ -185,7 +201,7 @@ fn main() -> u8 {
   claim if result == 0 { run returned _ or cli.report called }
 
   options = cli.read<Options>("shrinkq") catch e { return cli.report(e) }
-  if options.command is :add(tasks, Add { lines: true }) and not tasks.is_empty() {
+  if options.command is :add(tasks, Add { lines: true, .. }) and not tasks.is_empty() {
     return cli.report(cli.invalid("shrinkq", "--lines is for standard input"))
   }
 

@@ -3,7 +3,7 @@ import exec { Script }
 import glue
 import tasks
 import server/scenarios {
-  CommandResult, check_all_or_nothing, check_concurrent, read_file_bytes, run_command,
+  CommandResult, check_all_or_nothing, check_concurrent, move_clock, read_file_bytes, run_command,
   set_disk_fault, start_command, write_file,
 }
 import ./fakes { FakeHoles }
@@ -303,7 +303,7 @@ test "status counts the tasks, and retry brings one back" {
 
     // The simulated disk hands out its space in sectors.
     expect run_command("q status")
-      == prints("waiting 2\nrunning 0\naside 1\nfile-bytes 4192\ndisk-bytes 4608\n")
+      == prints("waiting 2\nrunning 0\ndelayed 0\naside 1\nfile-bytes 4192\ndisk-bytes 4608\n")
     expect run_command("q retry 4096") == prints("")
     expect run_command("q retry 4096") == refuses("it isn't set aside")
     expect session_with(["take"]) == ["task 4096 1 3", "one"]
@@ -349,7 +349,7 @@ test "a large task whose first sector is zeroed is reported, and the rest of it 
     expect run_command("q list") == report
     status = run_command("q status")
     expect status == CommandResult { ..report, stdout: status.stdout }
-    expect status.stdout.starts_with("waiting 0\nrunning 0\naside 0\n")
+    expect status.stdout.starts_with("waiting 0\nrunning 0\ndelayed 0\naside 0\n")
 
     for command in ["show", "retry", "done"] {
       expect run_command("q {command} 4096") == refuses("it's damaged")
@@ -432,5 +432,93 @@ test "a queue that's already on disk can still be read" {
     expect run_command("q show 8768") == prints("poison")
     expect session_with(["take", "take", "take"])
       == ["task 8800 1 800", "long".repeat(200), "task 9632 1 0", "", "empty"]
+  })
+}
+
+test "each form of add can be for later" {
+  with_queue(() => {
+    later = "q add --at 2099-01-01T00:00:00Z"
+    expect run_command("{later} one two") == prints("4096\n4144\n")
+    expect run_command("{later} --lines", input: "three\n\n") == prints("4192\n4240\n")
+    expect run_command(later, input: "four\n") == prints("4272\n")
+    expect run_command("q list").stdout.lines() == [
+      "4096 delayed 0 3 2099-01-01T00:00:00Z",
+      "4144 delayed 0 3 2099-01-01T00:00:00Z",
+      "4192 delayed 0 5 2099-01-01T00:00:00Z",
+      "4240 delayed 0 0 2099-01-01T00:00:00Z",
+      "4272 delayed 0 5 2099-01-01T00:00:00Z",
+    ]
+    expect run_command("q show 4192") == prints("three")
+    expect run_command("q done 4192") == prints("")
+    expect run_command("q status").stdout.starts_with("waiting 0\nrunning 0\ndelayed 4\naside 0\n")
+    expect session_with(["take"]) == ["empty"]
+  })
+}
+
+test "with no delay or a past time, a task is waiting at once" {
+  with_queue(() => {
+    option = each("--delay 0", "--at 1970-01-01T00:00:00Z", "--at 2001-01-01T00:00:00Z")
+    _ = run_command("q add {option} one")
+    expect run_command("q list") == prints("4096 waiting 0 3\n")
+    expect session_with(["take", "fail 4096"]) == ["task 4096 1 3", "one", "waiting"]
+  })
+}
+
+test "a delay counts from the end of the input, and its time is rounded up" {
+  with_queue(() => {
+    move_clock(Moment.from_seconds(4_070_908_800) + 100ms - Clock.now())  // to 2099
+    producer = start_command("q add --delay 315360000")
+    _ = tasks.sleep(5s)
+    producer.close_input()
+    expect producer.wait_for_exit(1m) == 0
+    expect run_command("q list") == prints("4096 delayed 0 0 2108-12-30T00:00:06Z\n")
+  })
+}
+
+test "a wrong command line about time changes nothing" {
+  with_queue(() => {
+    _ = run_command("q add --delay 60 one")
+    before = read_file_bytes("q")
+    arguments = each(
+      "add --delay -1 two",
+      "add --delay 315360001 two",
+      "add --delay 1.5 two",
+      "add --at 2099-02-30T00:00:00Z two",
+      "add --at 2099-01-01 two",
+      "add --delay 0 --at 2099-01-01T00:00:00Z two",
+    )
+
+    expect run_command("q {arguments}").exit_code == 2 and read_file_bytes("q") == before
+  })
+}
+
+test "a delayed task holds up no other, and an idle worker takes it once it's due" {
+  with_queue(() => {
+    Exec.register("job", Script {})
+    _ = run_command("q add --delay 10 one")
+    _ = run_command("q add two")
+    expect run_command("q work --until-empty job") == prints("") and Exec.calls.size == 1
+
+    _ = start_command("q work job")
+    _ = tasks.sleep(9s)
+    expect Exec.calls.size == 1
+    _ = tasks.sleep(2s)
+    expect Exec.calls.size == 2 and run_command("q list") == prints("")
+  })
+}
+
+test "a running worker follows the clock when it's set back or forward" {
+  with_queue(() => {
+    Exec.register("job", Script {})
+    _ = run_command("q add --delay 10 one")
+    _ = start_command("q work job")
+    _ = tasks.sleep(1s)
+    move_clock(-1h)
+    _ = tasks.sleep(20s)
+    expect Exec.calls.size == 0
+
+    move_clock(1h)
+    _ = tasks.sleep(1s)
+    expect Exec.calls.size == 1
   })
 }

@@ -2,9 +2,11 @@
 // the Queue, which ends its leases.
 import io
 import tasks
+import ./block
 import ./cursor { Cursor }
 import ./header { first_position }
 import ./reclaim
+import ./schedule { Start }
 import ./sector
 import ./store { Store, Turn }
 import ./task { Position, Status, Task }
@@ -32,16 +34,28 @@ pub data Survey {
 pub fn open(path: Path) -> Queue { Queue { store: store.open(path), cursor: Cursor() } }
 
 // Adds all of the tasks or none, and returns their ids once they're durable.
-pub fn Queue.add(self, payloads: [[u8]]) -> List<Position> {
+pub fn Queue.add(self, payloads: [[u8]], start: Start = :after(0)) -> List<Position> {
   claim if succeeds {
-    any Turn.append(_, added) returned ids { added == payloads and ids == result }
+    any Turn.append(_, added, from) returned ids {
+      added == payloads and from == start and ids == result
+    }
   }
 
   claim after io.File.write_at(_, _, _) returned _ {
     if succeeds { io.File.sync returned _ }
   }
 
-  @store.with_turn((edit turn) => turn.append(payloads))
+  @store.with_turn((edit turn) => {
+    end = turn.header.end
+    ids = turn.append(payloads, start)
+
+    // Padding has filled the last block. If its tasks are done already, nothing else would free it.
+    if ids.first() is some(first) and block.start_of(first) > end {
+      reclaim.commit_and_punch(turn, end, first)
+    }
+
+    ids
+  })
 }
 
 // Hands out the oldest waiting task. No other worker gets it until this one finishes it, gives it
@@ -103,7 +117,7 @@ fn next_handout(turn: Turn, edit cursor: Cursor) -> Handout? {
 
 // Returns none if the payload is damaged, and sets the task aside.
 fn hand_out(turn: Turn, waiting: Task) -> Handout? {
-  proved require waiting.may_run(turn.header.max_attempts)
+  proved require waiting.may_run(turn.header.max_attempts, turn.now)
   claim before Turn.save(_, task) { is_recount(waiting, task) }
   claim if succeeds { io.File.sync returned _ }
   claim after io.File.write_at(_, _, _) returned _ {
@@ -137,8 +151,14 @@ pub fn Queue.finish(edit self, id: Position) {
     task.is_done
       and (store.was_read(task)
         or any Turn.look_up returned :task(found) {
-          task == Task(id, found.size, found.checksum, found.attempts, is_done: true)
-            and found.position == id
+          task == Task(
+            id,
+            found.size,
+            found.checksum,
+            found.attempts,
+            is_done: true,
+            timer: found.timer,
+          ) and found.position == id
         })
   }
 
@@ -193,7 +213,7 @@ pub fn Queue.give_up(edit self, id: Position) -> Status {
   @store.with_turn((edit turn) => {
     @cursor.release(turn, id)
     task = unfinished_task(turn, id) else return :done
-    task.status(turn.header.max_attempts, is_leased: false)
+    task.status(turn.header.max_attempts, turn.now, is_leased: false)
   })
 }
 
@@ -258,14 +278,14 @@ pub fn Queue.payload(self, id: Position) -> List<u8> {
 pub fn Queue.survey(self) -> Survey {
   @store.with_turn((edit turn) => {
     var survey = Survey {}, at: Size = first_position
-    while turn.next_block(at) is some(block) {
-      for task in block.tasks {
+    while turn.next_block(at) is some(found) {
+      for task in found.tasks {
         if task.is_done { continue }
         survey.unfinished.push(Entry { task, status: @status_of(turn, task) })
       }
 
-      survey.damage.extend(block.damage)
-      at = block.at + block.size
+      survey.damage.extend(found.damage)
+      at = found.at + found.size
     }
 
     survey
@@ -274,7 +294,7 @@ pub fn Queue.survey(self) -> Survey {
 
 fn Queue.status_of(self, turn: Turn, task: Task) -> Status {
   is_leased = task.attempts > 0 and (@cursor.holds(task.position) or turn.is_leased_elsewhere(task))
-  task.status(turn.header.max_attempts, is_leased)
+  task.status(turn.header.max_attempts, turn.now, is_leased)
 }
 
 // Returns none if the task is done, and then it never comes back.

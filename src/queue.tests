@@ -205,3 +205,14 @@ test "a task stays done once a retry has been refused for that reason" {
   Disk.restart(0)
   expect open("q").statuses() == []
 }
+
+test "tasks that have become due go out by id, ahead of newer ones" {
+  var worker = queue_of([])
+  _ = worker.add(["a"], :after(20))
+  _ = worker.add(["b"], :after(10))
+  _ = worker.add(["c", "d"])
+  expect worker.next() == "c 1"
+
+  _ = tasks.sleep(20s)
+  expect [worker.next(), worker.next(), worker.next()] == ["a 1", "b 1", "d 1"]
+}

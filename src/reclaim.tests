@@ -121,3 +121,10 @@ test "what an unfinished add left is never offered, and a sweep frees it" {
   queue.open("q").sweep()
   expect picture() == "."
 }
+
+test "a block of finished tasks goes back when padding fills it" {
+  (made, ids) = queue_of([3952])
+  var worker = made
+  worker.finish(ids[0])
+  expect worker.add(["later"], :after(60)) == [8192] and picture() == ".#"
+}

@@ -6,8 +6,9 @@ import ./block { Block }
 import ./cell
 import ./header { End, FormatError, Header, block_size, first_position, header_size }
 import ./holes { Descriptor, Holes }
+import ./schedule { Start }
 import ./sector { sector_size }
-import ./task { MaxAttempts, PayloadSize, Position, Task }
+import ./task { MaxAttempts, PayloadSize, Position, Task, Timer }
 
 // A large add is written in pieces of about this size.
 const write_size = 1 << 20
@@ -19,7 +20,12 @@ const filler: u8 = 0xff
 pub type Store { file: io.File, holes: Descriptor }
 
 // Sole use of the file. Only `Store.with_turn` makes one.
-pub type Turn { file: read io.File, holes: Descriptor, pub readonly header: Header }
+pub type Turn {
+  file: read io.File,
+  holes: Descriptor,
+  pub readonly header: Header,
+  pub readonly now: Moment,  // when the turn began
+}
 
 // What's at a position.
 pub type Found =
@@ -78,7 +84,7 @@ pub spec fn holds_lock() -> Bool {
 pub fn Store.with_turn<T: Owned, E>(self, action: fn(edit Turn) -> T fails E) -> T {
   @file.lock()
   outcome = {
-    var turn = Turn { file: @file, holes: @holes, header: read_header(@file) }
+    var turn = Turn { file: @file, holes: @holes, header: read_header(@file), now: Clock.now() }
     action(edit turn)
   } catch e {
     @file.unlock()
@@ -133,9 +139,12 @@ pub fn Turn.announce_retry(edit self) {
 }
 
 // Adds all of the tasks or none, and returns their positions once they're durable.
-pub fn Turn.append(edit self, payloads: [[u8]]) -> List<Position> {
+pub fn Turn.append(edit self, payloads: [[u8]], start: Start) -> List<Position> {
   // Each task lies between the old end and the new one, which has been committed.
-  claim if succeeds { lie_between(result, payloads, old @header.end, @header.end) }
+  claim if succeeds {
+    lie_between(result, payloads, @timer_for(start), old @header.end, @header.end)
+  }
+
   claim if succeeds and payloads.size > 0 {
     last Turn.commit(turn) returned _ and turn.header.end == @header.end
   }
@@ -150,7 +159,7 @@ pub fn Turn.append(edit self, payloads: [[u8]]) -> List<Position> {
   if payloads.is_empty() { return [] }
 
   @drop_unfinished_add()
-  (positions, end) = @write_tasks(payloads) catch e {
+  (positions, end) = @write_tasks(payloads, @timer_for(start)) catch e {
     // If the disk is full, this makes room again. If it fails too, the next add makes the same cut.
     @drop_unfinished_add() catch cut_error { Log.line("shrinkq: {cut_error}") }
     fail e
@@ -160,33 +169,46 @@ pub fn Turn.append(edit self, payloads: [[u8]]) -> List<Position> {
   positions
 }
 
+// A task only takes up room for a time if it may need one.
+fn Turn.timer_for(self, start: Start) -> Timer {
+  due = start.due(@now)
+  if due == schedule.at_once { :absent } else { :until(due) }
+}
+
 // Each payload has room for its task at its position, and they're in order.
-spec fn lie_between(positions: [Position], payloads: [[u8]], from: Int, to: Int) -> Bool {
+spec fn lie_between(
+  positions: [Position],
+  payloads: [[u8]],
+  timer: Timer,
+  from: Int,
+  to: Int,
+) -> Bool {
   positions.size == payloads.size and every i in 0..positions.size {
     next = if i + 1 < positions.size { positions[i + 1] } else { to }
     from <= positions[i]
       and positions[i] % cell.cell_size == 0
       and payloads[i].size < 1 << 48
-      and sector.end_of(positions[i], payloads[i].size, :absent) <= next <= to
+      and sector.end_of(positions[i], payloads[i].size, timer) <= next <= to
   }
 }
 
-fn Turn.write_tasks(self, payloads: [[u8]]) -> (List<Position>, End) {
+fn Turn.write_tasks(self, payloads: [[u8]], timer: Timer) -> (List<Position>, End) {
   claim before io.File.write_at(_, at, _) { at >= @header.end }
   claim if succeeds and result is (positions, end) {
-    end >= @header.end and lie_between(positions, payloads, @header.end, end)
+    end >= @header.end and lie_between(positions, payloads, timer, @header.end, end)
   }
 
   var positions = List<Position>(), end = @next_position()
   var pending = List.filled(end - @header.end, filler)
   for index, payload in payloads {
     invariant end - pending.size >= @header.end
-    invariant lie_between(positions, payloads[..index], @header.end, end)
+    invariant lie_between(positions, payloads[..index], timer, @header.end, end)
 
     size = PayloadSize.of(payload.size) else fail @file.error(:too_large)
-    next = End.of(sector.end_of(end, size, :absent)) else fail @file.error(:too_large)
-    sector.lay_out(edit pending, end, payload, :absent)
-    positions.push(end)
+    position = End.of(sector.make_room(edit pending, end, timer)) else fail @file.error(:too_large)
+    next = End.of(sector.end_of(position, size, timer)) else fail @file.error(:too_large)
+    sector.lay_out(edit pending, position, payload, timer)
+    positions.push(position)
     end = next
 
     if pending.size >= write_size or index == payloads.size - 1 {

@@ -4,7 +4,7 @@ import ./fakes { FakeHoles }
 with Fs, Disk, FileInfo, FileControl = FakeDisk.new(), Holes = FakeHoles.new()
 
 fn add(payloads: [[u8]]) -> List<Position> {
-  open("q").with_turn((edit turn) => turn.append(payloads))
+  open("q").with_turn((edit turn) => turn.append(payloads, :after(0)))
 }
 
 fn end() -> Int { open("q").with_turn((edit turn) => Int(turn.header.end)) }

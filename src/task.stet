@@ -15,6 +15,7 @@ pub type Timer = absent | until(Moment) | damaged
 pub table Status | label: Str {
   waiting        | "waiting"
   running        | "running"
+  delayed        | "delayed"
   set_aside      | "aside"
   done           | "done"
 }
@@ -54,22 +55,42 @@ pub fn Task.new(
 }
 
 // Being set aside isn't stored. It follows from the count, so the write that counts the last
-// attempt is all that it takes, even if that attempt kills the worker.
-pub fn Task.status(self, max_attempts: MaxAttempts, is_leased: Bool) -> Status {
+// attempt is all that it takes, even if that attempt kills the worker. Nor is being delayed, so
+// nothing has to be written for a task to become due.
+pub fn Task.status(self, max_attempts: MaxAttempts, now: Moment, is_leased: Bool) -> Status {
+  spec is_free = not @is_done and not is_leased
+  spec has_attempts = @attempts < max_attempts
+
   claim (result == :done) == @is_done
-  claim (result == :waiting) == (not @is_done and not is_leased and @attempts < max_attempts)
-  claim (result == :set_aside) == (not @is_done and not is_leased and @attempts >= max_attempts)
+  claim (result == :waiting) == (is_free and has_attempts and @is_due(now))
+  claim (result == :delayed) == (is_free and has_attempts and @timer is :until(time) and time > now)
+  claim (result == :set_aside) == (is_free and (not has_attempts or @timer == :damaged))
 
   if @is_done { return :done }
   if is_leased { return :running }
-  if @attempts < max_attempts { :waiting } else { :set_aside }
+  if @attempts >= max_attempts { return :set_aside }
+  match @timer {
+    :until(time) if time > now => :delayed
+    :until(_) | :absent => :waiting
+    :damaged => :set_aside
+  }
+}
+
+pub spec fn Task.is_due(self, now: Moment) -> Bool {
+  @timer == :absent or (@timer is :until(time) and time <= now)
 }
 
 // Whether the task can be handed out, once no worker holds it.
-pub fn Task.may_run(self, max_attempts: MaxAttempts) -> Bool {
-  claim result == (not @is_done and @attempts < max_attempts)
+pub fn Task.may_run(self, max_attempts: MaxAttempts, now: Moment) -> Bool {
+  claim result == (not @is_done and @attempts < max_attempts and @is_due(now))
 
-  @status(max_attempts, is_leased: false) == :waiting
+  @status(max_attempts, now, is_leased: false) == :waiting
+}
+
+// The time that the task has to wait for, once no worker holds it.
+pub fn Task.delayed_until(self, max_attempts: MaxAttempts, now: Moment) -> Moment? {
+  :until(time) = @timer else return none
+  if @status(max_attempts, now, is_leased: false) == :delayed { time } else { none }
 }
 
 pub fn Task.count_attempt(edit self) {
@@ -92,7 +113,7 @@ pub fn Task.forget_attempts(edit self) {
 }
 
 pub fn Task.set_aside(edit self, max_attempts: MaxAttempts) {
-  claim not @may_run(max_attempts) and @is_done == old @is_done
+  claim @attempts >= max_attempts and @is_done == old @is_done
 
   @attempts = max_attempts
 }
