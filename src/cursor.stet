@@ -26,6 +26,9 @@ pub fn Cursor.new() -> Cursor { Cursor {} }
 
 pub fn Cursor.holds(self, id: Position) -> Bool { @held.has(id) }
 
+// Whether a task was delayed when `lease_next` last returned none.
+pub fn Cursor.has_delayed(self) -> Bool { not @delayed.is_empty() }
+
 // Leases the oldest waiting task, if there is one.
 pub fn Cursor.lease_next(edit self, turn: Turn) -> Task? {
   claim if succeeds and result is some(task) { task.may_run(turn.header.max_attempts, turn.now) }
@@ -42,7 +45,11 @@ pub fn Cursor.lease_next(edit self, turn: Turn) -> Task? {
     _ = @delayed.pop_first()
   }
 
-  task = try (@lease_passed(turn) else @lease_new(turn))
+  task = @lease_passed(turn) else @lease_new(turn) else {
+    @confirm_delayed(turn)
+    return none
+  }
+
   @held[task.position] = task
   task
 }
@@ -61,9 +68,7 @@ fn Cursor.lease_passed(edit self, turn: Turn) -> Task? {
   while @passed.iter().at_least(from).next() is some(id) {
     from = id + 1
     _ = @passed.remove(id)
-    found = turn.look_up(id)
-    if found == :damage { @log_damage(id - id % sector_size) }
-    if found is :task(task) and @lease_or_note(turn, task) { return task }
+    if @read_again(turn, id) is some(task) and @lease_or_note(turn, task) { return task }
   }
 
   none
@@ -101,6 +106,26 @@ fn Cursor.lease_or_note(edit self, turn: Turn, task: Task) -> Bool {
   }
 
   false
+}
+
+// Tasks that were noted as delayed may be done by now, or running. This takes them off that list
+// until the first one really is delayed, so an idle worker usually reads just one.
+fn Cursor.confirm_delayed(edit self, turn: Turn) {
+  while @delayed.first() is some((_, id)) {
+    if @read_again(turn, id) is some(task)
+        and task.delayed_until(turn.header.max_attempts, turn.now) is not none {
+      if not turn.is_leased_elsewhere(task) { return }
+      _ = @passed.add(id)
+    }
+
+    _ = @delayed.pop_first()
+  }
+}
+
+fn Cursor.read_again(edit self, turn: Turn, id: Position) -> Task? {
+  found = turn.look_up(id)
+  if found == :damage { @log_damage(id - id % sector_size) }
+  if found is :task(task) { task } else { none }
 }
 
 fn Cursor.log_damage(edit self, at: Position) {

@@ -1,4 +1,4 @@
-// What a worker logs as it searches a damaged queue.
+// What a worker reads as it searches a queue, and what it logs if that's damaged.
 import system { FakeDisk, FakeLog }
 import ./fakes { FakeHoles }
 import ./holes { Holes }
@@ -95,4 +95,15 @@ test "a worker logs a sector that's damaged behind it, if it looks there for tas
 
   overwrite_sector(4096, each(0, '?'))
   expect worker.take_next()?.id == ids[4] and logged_sectors() == [4096]
+}
+
+test "behind many delayed tasks, an idle worker reads no more than behind one" {
+  store.create("q", 3)
+  var worker = queue.open("q")
+  _ = worker.add(List.filled(each(1, 1000), "later".bytes), :after(60))
+  expect worker.take_next() is none
+
+  before = Disk.read_at.calls.size
+  expect worker.take_next() is none and worker.has_delayed()
+  expect Disk.read_at.calls.size - before == 2  // the header and one task
 }

@@ -112,6 +112,11 @@ fn Add.start(self) -> Start {
 
 data Work {
   until_empty: Bool,  // exit when no task is waiting
+  drain: Bool,        // exit when no task is waiting or delayed
+} where not (until_empty and drain), "--drain can't be used with --until-empty"
+
+fn Work.when_idle(self) -> worker.WhenIdle {
+  if @until_empty { :exit } else if @drain { :exit_unless_delayed } else { :wait }
 }
 
 Options is cli.Cli { file as "FILE", command as "COMMAND" }
@@ -130,7 +135,7 @@ fn run(path: Path, command: Command) {
     :add(tasks, options) => add(queue.open(path), tasks, options)
     :work(program, arguments, options) => {
       var opened = queue.open(path)
-      worker.run(edit opened, program.setting(), arguments.texts(), options.until_empty)
+      worker.run(edit opened, program.setting(), arguments.texts(), options.when_idle())
     }
     :session => {
       var opened = queue.open(path)

@@ -486,6 +486,7 @@ test "a wrong command line about time changes nothing" {
       "add --at 2099-02-30T00:00:00Z two",
       "add --at 2099-01-01 two",
       "add --delay 0 --at 2099-01-01T00:00:00Z two",
+      "work --drain --until-empty job",
     )
 
     expect run_command("q {arguments}").exit_code == 2 and read_file_bytes("q") == before
@@ -520,5 +521,22 @@ test "a running worker follows the clock when it's set back or forward" {
     move_clock(1h)
     _ = tasks.sleep(1s)
     expect Exec.calls.size == 1
+  })
+}
+
+test "a draining worker waits for a delayed task, and exits once the others are done by hand" {
+  with_queue(() => {
+    Exec.register("job", Script {})
+    _ = run_command("q add --delay 10 one")
+    expect run_command("q add --delay 3600 two three") == prints("4144\n4192\n")
+    process = start_command("q work --drain job")
+    _ = tasks.sleep(12s)
+    expect Exec.calls.size == 1
+
+    (first, second) = each((4144, 4192), (4192, 4144))
+    _ = run_command("q done {first}")
+    expect process.wait_for_exit(5s) is none
+    _ = run_command("q done {second}")
+    expect process.wait_for_exit(1s) == 0 and Exec.calls.size == 1
   })
 }

@@ -97,6 +97,9 @@ pub fn Queue.take_next(edit self) -> Handout? {
   @store.with_turn((edit turn) => tasks.uncanceled(forever, () => next_handout(turn, edit @cursor)))
 }
 
+// Whether a task was delayed when `take_next` last returned none.
+pub fn Queue.has_delayed(self) -> Bool { @cursor.has_delayed() }
+
 spec fn is_recount(found: Task, saved: Task) -> Bool {
   not found.is_done
     and not saved.is_done

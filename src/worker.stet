@@ -14,9 +14,12 @@ const poll_interval = 100ms
 // An attempt failed, and so would every other that printed, through no fault of its task.
 pub type OutputClosed {}
 
-// Works until SIGTERM or Ctrl-C, or with `until_empty`, until no task is waiting. A signal lets the
-// running task end, so that a restart doesn't cost it an attempt.
-pub fn run(edit queue: Queue, program: Setting, arguments: [Text], until_empty: Bool) {
+// What a worker does when no task is waiting.
+pub type WhenIdle = wait | exit | exit_unless_delayed
+
+// Works until SIGTERM or Ctrl-C, or until `when_idle` says to exit. A signal lets the running task
+// end, so that a restart doesn't cost it an attempt.
+pub fn run(edit queue: Queue, program: Setting, arguments: [Text], when_idle: WhenIdle) {
   // So the rules on `run_next` cover all that a worker starts, takes and finishes.
   claim never uses exec.run except [run_next]
   claim never uses Queue.take_next except [run_next]
@@ -35,7 +38,10 @@ pub fn run(edit queue: Queue, program: Setting, arguments: [Text], until_empty: 
   (_, received) = sockets.until_signal([:term, :int], forever, () => {
     while not tasks.is_canceled() {
       if run_next(edit queue, command) { continue }
-      if until_empty { break }
+      if when_idle == :exit or (when_idle == :exit_unless_delayed and not queue.has_delayed()) {
+        break
+      }
+
       _ = tasks.sleep(poll_interval)
     }
   })
