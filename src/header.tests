@@ -9,6 +9,8 @@ test "the layout stays as it is" {
   bytes = encode(Header { max_attempts: 3, end: 8192, retries: 9 })
   expect bytes.starts_with("SHRINKQ1")
   expect codec.hex(bytes[8..21]) == "00200000000000000900000003"
+  expect encode(Header { max_attempts: 3, retry_delay: 258 })
+    .starts_with(concat(["SHQ2", [u8(2), 1, 0, 0]]))
 }
 
 test "other files and damaged headers are refused" {

@@ -13,7 +13,7 @@ import ./input { Input }
 import ./output { Output }
 import ./queue { Queue, Refusal, Survey }
 import ./reclaim
-import ./schedule { Delay, Start, Time }
+import ./schedule { Delay, RetryDelay, Start, Time }
 import ./session
 import ./store { Store, Turn }
 import ./task { MaxAttempts, Position, Status, Task }
@@ -37,11 +37,12 @@ claim before Turn.write_tasks(turn, _, _) inside Store.with_turn {
   last store.read_header returned found and turn.header.end == found.end
 }
 
-// That end never moves back, and the limit on attempts stays as it is.
+// That end never moves back, and the queue's settings stay as they are.
 claim before Turn.commit(turn) inside Store.with_turn {
   last store.read_header returned found
     and turn.header.end >= found.end
     and turn.header.max_attempts == found.max_attempts
+    and turn.header.retry_delay == found.retry_delay
 }
 
 // A cell is only saved over that of a task which this turn read.
@@ -98,6 +99,8 @@ type Command =
 
 data Create {
   max_attempts: MaxAttempts = 3,  // set a task aside after N attempts
+  // wait this long after a failure, and twice as long after each further one
+  retry_delay: RetryDelay?,
 }
 
 data Add {
@@ -120,7 +123,11 @@ fn Work.when_idle(self) -> worker.WhenIdle {
 }
 
 Options is cli.Cli { file as "FILE", command as "COMMAND" }
-Create is cli.Cli { max_attempts as "--max-attempts N" }
+
+Create is cli.Cli {
+  max_attempts as "--max-attempts N", retry_delay as "--retry-delay SECONDS"
+}
+
 Add is cli.Cli { delay as "--delay SECONDS", at as "--at TIME" }
 
 type DamageFound { sectors: List<Position> }
@@ -131,7 +138,7 @@ fn run(path: Path, command: Command) {
   claim if succeeds and command is :retry(id) { Queue.retry(id: id) returned _ }
 
   match command {
-    :create(options) => store.create(path, options.max_attempts)
+    :create(options) => store.create(path, options.max_attempts, options.retry_delay)
     :add(tasks, options) => add(queue.open(path), tasks, options)
     :work(program, arguments, options) => {
       var opened = queue.open(path)

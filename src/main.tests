@@ -76,6 +76,8 @@ test "mistakes are refused" {
     expect run_command("q show 4096") == refuses("there's no such task")
     expect run_command("q add --lines one").exit_code == 2
     expect run_command("other create --max-attempts 0").exit_code == 2
+    expect run_command("other create --retry-delay {each(-1, 0, 86_401)}").exit_code == 2
+    expect read_file_bytes("other") is none
   })
 }
 
@@ -464,9 +466,14 @@ test "with no delay or a past time, a task is waiting at once" {
   })
 }
 
+// The clock then says a moment after 2099-01-01T00:00:00Z.
+fn move_clock_to_2099() {
+  move_clock(Moment.from_seconds(4_070_908_800) + 100ms - Clock.now())
+}
+
 test "a delay counts from the end of the input, and its time is rounded up" {
   with_queue(() => {
-    move_clock(Moment.from_seconds(4_070_908_800) + 100ms - Clock.now())  // to 2099
+    move_clock_to_2099()
     producer = start_command("q add --delay 315360000")
     _ = tasks.sleep(5s)
     producer.close_input()
@@ -538,5 +545,42 @@ test "a draining worker waits for a delayed task, and exits once the others are 
     expect process.wait_for_exit(5s) is none
     _ = run_command("q done {second}")
     expect process.wait_for_exit(1s) == 0 and Exec.calls.size == 1
+  })
+}
+
+test "the wait doubles with each failure, and the last attempt sets the task aside at once" {
+  scenarios.run(main, autostart: false, () => {
+    move_clock_to_2099()
+    _ = run_command("q create --retry-delay 60")
+    expect run_command("q add one") == prints("4096\n")
+    expect session_with(["take", "fail 4096", "take"])
+      == ["task 4096 1 3", "one", "delayed", "empty"]
+    expect run_command("q list") == prints("4096 delayed 1 3 2099-01-01T00:01:01Z\n")
+
+    move_clock(60s)
+    expect session_with(["take", "fail 4096"]) == ["task 4096 2 3", "one", "delayed"]
+    expect run_command("q list") == prints("4096 delayed 2 3 2099-01-01T00:03:01Z\n")
+
+    move_clock(120s)
+    expect session_with(["take", "fail 4096"]) == ["task 4096 3 3", "one", "aside"]
+    expect run_command("q list") == prints("4096 aside 3 3\n")
+  })
+}
+
+test "the wait counts from the failure, or from the handout if the worker was killed" {
+  scenarios.run(main, autostart: false, () => {
+    move_clock_to_2099()
+    Exec.register("job", Script { steps: [:sleep(10s)], code: 7 })
+    _ = run_command("q create --retry-delay 60")
+    _ = run_command("q add one")
+    process = start_command("q work --until-empty job")
+    _ = tasks.sleep(5s)
+    expect run_command("q list") == prints("4096 running 1 3\n")
+
+    is_killed = each(false, true)
+    if is_killed { process.signal(:hup) }
+    expect process.wait_for_exit(10s) is not none
+    time = if is_killed { "00:01:01" } else { "00:01:11" }
+    expect run_command("q list") == prints("4096 delayed 1 3 2099-01-01T{time}Z\n")
   })
 }

@@ -130,6 +130,9 @@ fn hand_out(turn: Turn, waiting: Task) -> Handout? {
   // The attempt is counted before the payload is even read, since a huge one can kill a worker too.
   var task = copy waiting
   task.count_attempt()
+
+  // The wait is saved along with the count, in case this worker never gets to record a failure.
+  if next_attempt_at(turn, task, Clock.now()) is some(time) { task.delay_until(time) }
   turn.save(task)
   turn.commit()
 
@@ -142,6 +145,13 @@ fn hand_out(turn: Turn, waiting: Task) -> Handout? {
   }
 
   Handout { id: task.position, attempt: task.attempts, payload }
+}
+
+// When the task may run again if its latest attempt fails at `now`. Returns none if there's no
+// wait, because the queue has no retry delay or that was the last attempt.
+fn next_attempt_at(turn: Turn, task: Task, now: Moment) -> Moment? {
+  if task.attempts >= turn.header.max_attempts { return none }
+  now + schedule.wait_after(task.attempts, try turn.header.retry_delay)
 }
 
 // Marks a task as done, whoever holds it. Once this returns, the task never comes back. It's safe
@@ -215,7 +225,15 @@ pub fn Queue.give_up(edit self, id: Position) -> Status {
   if not @cursor.holds(id) { fail Refusal.not_held }
   @store.with_turn((edit turn) => {
     @cursor.release(turn, id)
-    task = unfinished_task(turn, id) else return :done
+    var task = unfinished_task(turn, id) else return :done
+    if next_attempt_at(turn, task, turn.now) is some(time) {
+      // This only happens if the clock has been set back since the handout.
+      if task.timer is :until(saved) and time < saved { turn.announce_retry() }
+      task.delay_until(time)
+      turn.save(task)
+      turn.commit()
+    }
+
     task.status(turn.header.max_attempts, turn.now, is_leased: false)
   })
 }

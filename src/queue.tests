@@ -1,3 +1,4 @@
+import clock { FakeClock }
 import system { FakeDisk, FakeLog }
 import ./fakes { FakeHoles }
 import ./holes { Holes }
@@ -215,4 +216,38 @@ test "tasks that have become due go out by id, ahead of newer ones" {
 
   _ = tasks.sleep(20s)
   expect [worker.next(), worker.next(), worker.next()] == ["a 1", "b 1", "d 1"]
+}
+
+// Two workers on a queue with a retry delay of a minute. The first holds its one task, and the
+// second has gone past that.
+fn holder_and_bystander() -> (Queue, Queue) {
+  store.create("q", 3, retry_delay: 60)
+  var holder = open("q"), bystander = open("q")
+  _ = holder.add(["a"])
+  expect [holder.next(), bystander.next()] == ["a 1", "empty"]
+  (holder, bystander)
+}
+
+test "a task that another worker fails is taken once it's due, however long that attempt took" {
+  (first, second) = holder_and_bystander()
+  var holder = first, bystander = second
+  _ = tasks.sleep(each(1s, 1h))
+  expect bystander.next() == "empty" and not bystander.has_delayed()
+  expect holder.give_up(4096) == :delayed
+
+  _ = tasks.sleep(59s)
+  expect bystander.next() == "empty" and bystander.has_delayed()
+  _ = tasks.sleep(1s)
+  expect bystander.next() == "a 2"
+}
+
+test "that holds even if the clock was set back during the attempt" with Clock = FakeClock.new() {
+  (first, second) = holder_and_bystander()
+  var holder = first, bystander = second
+  Clock.ms -= 3_600_000
+  expect holder.give_up(4096) == :delayed
+  Clock.ms += 59_000
+  expect bystander.next() == "empty"
+  Clock.ms += 1000
+  expect bystander.next() == "a 2"
 }

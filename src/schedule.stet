@@ -3,6 +3,16 @@ import time
 
 pub type Delay = Int where 0 <= it <= 315_360_000  // in seconds
 
+const longest_wait = 86_400
+pub type RetryDelay = Int where 1 <= it <= longest_wait  // in seconds
+
+// How long a task waits once its attempt of this number has failed.
+pub fn wait_after(attempt: u8, delay: RetryDelay) -> Duration {
+  var seconds: Int = delay
+  for _ in 1..Int(attempt) { seconds = min(2 * seconds, longest_wait) }
+  Duration.from_seconds(seconds)
+}
+
 // When the tasks of an add are first due.
 pub type Start = after(Delay) | at(Moment)
 

@@ -43,3 +43,15 @@ test "a time is rounded up to a second" {
   moment = Moment.epoch() + each(1us, 500ms, 1s)
   expect "{Time { moment }}" == "1970-01-01T00:00:01Z"
 }
+
+test wait_after {
+  1, 1        => 1s
+  2, 1        => 2s
+  3, 60       => 4m
+  17, 1       => 65_536s
+  18, 1       => 24h
+  2, 43_199   => 86_398s
+  2, 43_201   => 24h
+  1, 86_400   => 24h
+  255, 86_400 => 24h
+}

@@ -2,7 +2,7 @@
 //
 //   take     ->  task ID ATTEMPT SIZE, then the payload and a newline; or empty
 //   done ID  ->  done
-//   fail ID  ->  waiting, aside, or done if someone else has finished the task
+//   fail ID  ->  waiting, delayed, aside, or done if someone else has finished the task
 //
 // A request that's refused gets `error` and the reason. The session's leases end when it does.
 import io

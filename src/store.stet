@@ -6,7 +6,7 @@ import ./block { Block }
 import ./cell
 import ./header { End, FormatError, Header, block_size, first_position, header_size }
 import ./holes { Descriptor, Holes }
-import ./schedule { Start }
+import ./schedule { RetryDelay, Start }
 import ./sector { sector_size }
 import ./task { MaxAttempts, PayloadSize, Position, Task, Timer }
 
@@ -41,11 +41,13 @@ pub spec fn was_read(task: Task) -> Bool {
 }
 
 // Makes an empty queue. It fails if the name is taken.
-pub fn create(path: Path, max_attempts: MaxAttempts) {
-  claim before io.save_new(_, bytes) { header.decode(bytes) == Header { max_attempts } }
+pub fn create(path: Path, max_attempts: MaxAttempts, retry_delay: RetryDelay? = none) {
+  claim before io.save_new(_, bytes) {
+    header.decode(bytes) == Header { max_attempts, retry_delay }
+  }
 
   var block = List.filled(block_size, u8(0))
-  block[..header_size].copy_from(header.encode(Header { max_attempts }))
+  block[..header_size].copy_from(header.encode(Header { max_attempts, retry_delay }))
   io.save_new(path, block)
 }
 
@@ -133,7 +135,7 @@ fn Turn.change_header(edit self, changed: Header) {
   @commit()
 }
 
-// Tells running workers that a task which they've gone past may be waiting again.
+// Tells running workers that a task which they've gone past may be waiting sooner than they expect.
 pub fn Turn.announce_retry(edit self) {
   @change_header(Header { ..@header, retries: @header.retries +% 1 })
 }
@@ -172,7 +174,7 @@ pub fn Turn.append(edit self, payloads: [[u8]], start: Start) -> List<Position> 
 // A task only takes up room for a time if it may need one.
 fn Turn.timer_for(self, start: Start) -> Timer {
   due = start.due(@now)
-  if due == schedule.at_once { :absent } else { :until(due) }
+  if due == schedule.at_once and @header.retry_delay is none { :absent } else { :until(due) }
 }
 
 // Each payload has room for its task at its position, and they're in order.

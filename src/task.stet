@@ -100,6 +100,14 @@ pub fn Task.count_attempt(edit self) {
   @attempts += 1
 }
 
+// Changes the task's time, unless it has no room for one, or that's damaged.
+pub fn Task.delay_until(edit self, time: Moment) {
+  claim @attempts == old @attempts and @is_done == old @is_done
+  claim @timer == if old @timer is :until(_) { Timer.until(time) } else { old @timer }
+
+  if @timer is :until(_) { @timer = :until(time) }
+}
+
 pub fn Task.finish(edit self) {
   claim @is_done
 
