@@ -6,7 +6,6 @@ import glue
 import io
 import system
 import unix
-import ./cell
 import ./header { FormatError }
 import ./holes { Holes }
 import ./input { Input }
@@ -47,9 +46,9 @@ claim before Turn.commit(turn) inside Store.with_turn {
 
 // A cell is only saved over that of a task which this turn read.
 claim before Turn.save(_, task) inside Store.with_turn {
-  any Turn.look_up returned :task(found) { may_replace(found, task) }
+  any Turn.look_up returned :task(found) { store.may_replace(found, task) }
     or any Turn.next_block returned some(block) {
-      any found in block.tasks { may_replace(found, task) }
+      any found in block.tasks { store.may_replace(found, task) }
     }
 }
 
@@ -75,13 +74,6 @@ claim never uses files except [
   exec.run,
 ]
 
-// The task keeps its place and its payload, and if it's done, it stays done.
-spec fn may_replace(found: Task, saved: Task) -> Bool {
-  (saved.position, saved.size, saved.checksum) == (found.position, found.size, found.checksum)
-    and cell.head_size(saved.timer) == cell.head_size(found.timer)
-    and (saved.is_done or not found.is_done)
-}
-
 // A durable work queue in one file, which gives the space of finished tasks back to the disk.
 data Options { file: cli.File, command: Command }
 
@@ -91,7 +83,7 @@ type Command =
   | work(program: cli.Setting, arguments: cli.Rest, Work)  // run a program on each task
   | session  // answer take, done ID and fail ID on standard input
   | done(id: Position)  // mark a task as done
-  | retry(id: Position)  // offer a task that was set aside again
+  | retry(id: Position?, Retry)  // offer a task that's delayed or set aside now
   | status  // count the unfinished tasks, and the bytes that the file takes up
   // print each unfinished task's id, status, attempts and size, and its time if it's delayed
   | list
@@ -122,6 +114,10 @@ fn Work.when_idle(self) -> worker.WhenIdle {
   if @until_empty { :exit } else if @drain { :exit_unless_delayed } else { :wait }
 }
 
+data Retry {
+  all: Bool,  // retry each task that's set aside, or delayed after an attempt, and print the ids
+}
+
 Options is cli.Cli { file as "FILE", command as "COMMAND" }
 
 Create is cli.Cli {
@@ -135,7 +131,7 @@ type DamageFound { sectors: List<Position> }
 fn run(path: Path, command: Command) {
   // `done` and `retry` only succeed once the queue has confirmed that of the task that was named.
   claim if succeeds and command is :done(id) { Queue.finish(id: id) returned _ }
-  claim if succeeds and command is :retry(id) { Queue.retry(id: id) returned _ }
+  claim if succeeds and command is :retry(some(id), _) { Queue.retry(id: id) returned _ }
 
   match command {
     :create(options) => store.create(path, options.max_attempts, options.retry_delay)
@@ -152,7 +148,8 @@ fn run(path: Path, command: Command) {
       var opened = queue.open(path)
       opened.finish(id)
     }
-    :retry(id) => queue.open(path).retry(id)
+    :retry(some(id), _) => queue.open(path).retry(id)
+    :retry(none, _) => retry_all(queue.open(path))
     :status => print_status(queue.open(path).survey(), file_details.metadata_of(io.open(path)))
     :list => print_list(queue.open(path).survey())
     :show(id) => io.write_stdout(queue.open(path).payload(id))
@@ -172,6 +169,22 @@ fn add(queue: Queue, arguments: [Text], options: Add) {
     queue.add(if options.lines { input.lines() } else { [input[..]] }, options.start())
   }
 
+  print_ids(ids)
+}
+
+fn retry_all(queue: Queue) {
+  claim before print_ids(ids) { last Queue.retry_all returned retried and ids == retried.ids }
+  claim never uses Stdout except [print_ids]
+  claim if succeeds {
+    last Queue.retry_all returned retried and retried.damage.is_empty()
+  }
+
+  retried = queue.retry_all()
+  print_ids(retried.ids)
+  fail_if_damaged(retried.damage)
+}
+
+fn print_ids(ids: [Position]) {
   io.with_stdout(print => for id in ids { print("{id}\n") })
 }
 
@@ -189,7 +202,7 @@ fn print_list(survey: Survey) {
     }
   )
 
-  fail_if_damaged(survey)
+  fail_if_damaged(survey.damage)
 }
 
 fn print_status(survey: Survey, file: unix.Metadata) {
@@ -201,11 +214,11 @@ fn print_status(survey: Survey, file: unix.Metadata) {
     print("file-bytes {file.size}\ndisk-bytes {file.blocks * 512}\n")
   })
 
-  fail_if_damaged(survey)
+  fail_if_damaged(survey.damage)
 }
 
-fn fail_if_damaged(survey: Survey) {
-  if not survey.damage.is_empty() { fail DamageFound { sectors: survey.damage } }
+fn fail_if_damaged(sectors: [Position]) {
+  if not sectors.is_empty() { fail DamageFound { sectors } }
 }
 
 fn main() -> u8 {
@@ -215,6 +228,10 @@ fn main() -> u8 {
   options = cli.read<Options>("shrinkq") catch e { return cli.report(e) }
   if options.command is :add(tasks, Add { lines: true, .. }) and not tasks.is_empty() {
     return cli.report(cli.invalid("shrinkq", "--lines is for standard input"))
+  }
+
+  if options.command is :retry(id, Retry { all }) and all == (id is not none) {
+    return cli.report(cli.invalid("shrinkq", "retry takes either an id or --all"))
   }
 
   run(options.file.path(), options.command) catch failure {

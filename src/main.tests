@@ -494,6 +494,8 @@ test "a wrong command line about time changes nothing" {
       "add --at 2099-01-01 two",
       "add --delay 0 --at 2099-01-01T00:00:00Z two",
       "work --drain --until-empty job",
+      "retry",
+      "retry --all 4096",
     )
 
     expect run_command("q {arguments}").exit_code == 2 and read_file_bytes("q") == before
@@ -582,5 +584,38 @@ test "the wait counts from the failure, or from the handout if the worker was ki
     expect process.wait_for_exit(10s) is not none
     time = if is_killed { "00:01:01" } else { "00:01:11" }
     expect run_command("q list") == prints("4096 delayed 1 3 2099-01-01T{time}Z\n")
+  })
+}
+
+test "a task for later is retried by its id, and after a failure by --all" {
+  scenarios.run(main, autostart: false, () => {
+    expect run_command("q create --max-attempts 2 --retry-delay 3600") == prints("")
+    expect run_command("q add --at 2099-01-01T00:00:00Z poison") == prints("4096\n")
+    expect run_command("q retry --all") == prints("")
+    expect run_command("q list") == prints("4096 delayed 0 6 2099-01-01T00:00:00Z\n")
+    expect run_command("q retry 4096") == prints("")
+    expect session_with(["take", "fail 4096", "take"])
+      == ["task 4096 1 6", "poison", "delayed", "empty"]
+    expect run_command("q retry --all") == prints("4096\n")
+
+    Exec.register("job", Script { code: 1 })
+    expect run_command("q work --drain job") == CommandResult {
+      stderr: "shrinkq: task 4096 exited with 1 on attempt 2, so it's set aside\n",
+    }
+  })
+}
+
+test "retry --all does what it can in a damaged queue, and names the sector" {
+  scenarios.run(main, autostart: false, () => {
+    _ = run_command("q create --max-attempts 1")
+    _ = run_command("q add {"a".repeat(496)} {"b".repeat(496)} last")
+    _ = session_with(["take", "take", "take"])
+    zero_sector(4608)
+    expect run_command("q retry --all") == CommandResult {
+      ..refuses("q: tasks may have been lost in the damaged sectors at [4608]"),
+      stdout: "4096\n5120\n",
+    }
+
+    expect run_command("q list").stdout == "4096 waiting 0 496\n5120 waiting 0 4\n"
   })
 }

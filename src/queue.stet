@@ -31,6 +31,8 @@ pub data Survey {
   damage: List<Position> = [],  // sectors in which tasks may have been lost
 }
 
+pub data Retried { ids: List<Position>, damage: List<Position> }
+
 pub fn open(path: Path) -> Queue { Queue { store: store.open(path), cursor: Cursor() } }
 
 // Adds all of the tasks or none, and returns their ids once they're durable.
@@ -238,19 +240,13 @@ pub fn Queue.give_up(edit self, id: Position) -> Status {
   })
 }
 
-// Gives a task that was set aside a new set of attempts. It keeps its place in the order.
+// Makes a task that's delayed or set aside waiting. It keeps its place in the order.
 pub fn Queue.retry(self, id: Position) {
-  // It only clears the count of this task, which was unfinished and had no attempts left. A task
-  // that's done is left as it was.
+  // It only changes this task, as a retry should. A task that's done is left as it was.
   claim before Turn.save(_, task) {
     last Turn.look_up(turn, _) returned :task(found)
       and found.position == id
-      and if found.is_done {
-        task == found
-      } else {
-        found.attempts >= turn.header.max_attempts
-          and task == Task(id, found.size, found.checksum, attempts: 0)
-      }
+      and if found.is_done { task == found } else { is_retry(turn, found, task) }
   }
 
   // Workers have been told before the task changes, and the change is on the disk when it returns.
@@ -270,15 +266,47 @@ pub fn Queue.retry(self, id: Position) {
   }
 
   @store.with_turn((edit turn) => {
-    var task = unfinished_task(turn, id) else fail Refusal.already_done
-    if @status_of(turn, task) != :set_aside { fail Refusal.not_set_aside }
-
-    // This comes first, so that a kill can't leave a waiting task that no worker will look for.
-    turn.announce_retry()
-    task.forget_attempts()
-    turn.save(task)
-    turn.commit()
+    task = unfinished_task(turn, id) else fail Refusal.already_done
+    status = @status_of(turn, task)
+    if status is not :set_aside | :delayed { fail Refusal.not_set_aside }
+    make_waiting(edit turn, [Entry { task, status }])
   })
+}
+
+// Retries each task that's set aside or delayed, unless it has yet to have its first attempt.
+pub fn Queue.retry_all(self) -> Retried {
+  @store.with_turn((edit turn) => {
+    survey = @survey_in(turn)
+    chosen = survey.unfinished.filter(
+      entry => entry.status is :set_aside | :delayed and entry.task.attempts > 0
+    )
+    make_waiting(edit turn, chosen)
+    Retried { ids: chosen.map(entry => entry.task.position), damage: survey.damage }
+  })
+}
+
+// A task that was delayed keeps its count, and one that was set aside gets a new set of attempts.
+spec fn is_retry(turn: Turn, found: Task, saved: Task) -> Bool {
+  status = found.status(turn.header.max_attempts, turn.now, is_leased: false)
+  status is :set_aside | :delayed
+    and store.may_replace(found, saved)
+    and not saved.is_done
+    and saved.attempts == (if status == :delayed { found.attempts } else { 0 })
+    and saved.is_due(schedule.at_once)
+}
+
+fn make_waiting(edit turn: Turn, entries: [Entry]) {
+  // This comes first, so that a kill can't leave a waiting task that no worker will look for.
+  if not entries.is_empty() { turn.announce_retry() }
+
+  for entry in entries {
+    var task = copy entry.task
+    if entry.status == :set_aside { task.forget_attempts() }
+    task.forget_time()
+    turn.save(task)
+  }
+
+  turn.commit()
 }
 
 pub fn Queue.payload(self, id: Position) -> List<u8> {
@@ -296,21 +324,21 @@ pub fn Queue.payload(self, id: Position) -> List<u8> {
 }
 
 // Lists the unfinished tasks, oldest first. It reads the middle of a large one too, for damage.
-pub fn Queue.survey(self) -> Survey {
-  @store.with_turn((edit turn) => {
-    var survey = Survey {}, at: Size = first_position
-    while turn.next_block(at) is some(found) {
-      for task in found.tasks {
-        if task.is_done { continue }
-        survey.unfinished.push(Entry { task, status: @status_of(turn, task) })
-      }
+pub fn Queue.survey(self) -> Survey { @store.with_turn((edit turn) => @survey_in(turn)) }
 
-      survey.damage.extend(found.damage)
-      at = found.at + found.size
+fn Queue.survey_in(self, turn: Turn) -> Survey {
+  var survey = Survey {}, at: Size = first_position
+  while turn.next_block(at) is some(found) {
+    for task in found.tasks {
+      if task.is_done { continue }
+      survey.unfinished.push(Entry { task, status: @status_of(turn, task) })
     }
 
-    survey
-  })
+    survey.damage.extend(found.damage)
+    at = found.at + found.size
+  }
+
+  survey
 }
 
 fn Queue.status_of(self, turn: Turn, task: Task) -> Status {

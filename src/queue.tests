@@ -158,7 +158,7 @@ test "a running worker finds a retried task in its old place" {
   expect [worker.next(), worker.next(), worker.next()] == ["a 1", "c 1", "empty"]
 }
 
-test "only a task that's set aside can be retried" {
+test "a task that's waiting, running or done can't be retried" {
   var worker = queue_of(["a"])
   expect open("q").retry(4096) fails Refusal.not_set_aside
   for _ in 0..2 {
@@ -250,4 +250,26 @@ test "that holds even if the clock was set back during the attempt" with Clock =
   expect bystander.next() == "empty"
   Clock.ms += 1000
   expect bystander.next() == "a 2"
+}
+
+test "retrying all leaves the tasks that are running, done or yet to be tried" {
+  store.create("q", 2, retry_delay: 60)
+  var worker = open("q")
+  _ = worker.add(["later"], :after(3600))
+  ids = worker.add(["aside", "delayed", "running", "done", "waiting"])
+  expect worker.next() == "aside 1" and worker.give_up(ids[0]) == :delayed
+  open("q").retry(ids[0])
+  expect worker.next() == "aside 2" and worker.give_up(ids[0]) == :set_aside
+  for _ in 0..3 { _ = worker.next() }
+  for id in [ids[1], ids[3]] { _ = worker.give_up(id) }
+  worker.finish(ids[3])
+
+  expect open("q").retry_all() == Retried { ids: ids[..2], damage: [] }
+  expect worker.statuses() == [:delayed, :waiting, :waiting, :running, :waiting]
+  expect [worker.next(), worker.next(), worker.next()] == ["aside 1", "delayed 2", "waiting 1"]
+
+  // The waits of the task that was set aside have started over.
+  _ = worker.give_up(ids[0])
+  _ = tasks.sleep(60s)
+  expect worker.next() == "aside 2"
 }

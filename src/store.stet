@@ -40,6 +40,13 @@ pub spec fn was_read(task: Task) -> Bool {
     or any Turn.next_block returned some(block) { block.tasks.has(task) }
 }
 
+// The task keeps its place and its payload, and if it's done, it stays done.
+pub spec fn may_replace(found: Task, saved: Task) -> Bool {
+  (saved.position, saved.size, saved.checksum) == (found.position, found.size, found.checksum)
+    and cell.head_size(saved.timer) == cell.head_size(found.timer)
+    and (saved.is_done or not found.is_done)
+}
+
 // Makes an empty queue. It fails if the name is taken.
 pub fn create(path: Path, max_attempts: MaxAttempts, retry_delay: RetryDelay? = none) {
   claim before io.save_new(_, bytes) {

@@ -1,4 +1,5 @@
 // What the queue knows about a task, and the ways in which that can change.
+import ./schedule
 
 // A byte offset in the queue's file. A task's position is also its id.
 pub type Position = Int where 0 <= it < 1 << 56
@@ -106,6 +107,14 @@ pub fn Task.delay_until(edit self, time: Moment) {
   claim @timer == if old @timer is :until(_) { Timer.until(time) } else { old @timer }
 
   if @timer is :until(_) { @timer = :until(time) }
+}
+
+// Lets the task run at once, even if its time was damaged.
+pub fn Task.forget_time(edit self) {
+  claim @attempts == old @attempts and @is_done == old @is_done
+  claim @timer == :absent or @timer == :until(schedule.at_once)
+
+  if @timer != :absent { @timer = :until(schedule.at_once) }
 }
 
 pub fn Task.finish(edit self) {
