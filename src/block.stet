@@ -8,7 +8,7 @@ pub data Block {
   size: Size,  // less than `block_size` only at the queue's end, where tasks may yet be added
   tasks: List<Task> = [],  // the tasks that start here
   owners: List<Position> = [],  // where the other tasks that have bytes here start
-  damage: List<Position> = [],  // the sectors that couldn't be read to their end
+  damage: List<Position> = [],  // the sectors that couldn't be read to their end, or lost a time
 }
 
 // Whether a block's bytes mean that it was given back, whether or not it takes up disk space.
@@ -47,7 +47,9 @@ pub fn parse(bytes: [u8], at: Position) -> Block {
     }
 
     block.tasks.extend(found.tasks)
-    if found.is_damaged { block.damage.push(at + offset) }
+    if found.is_damaged or found.tasks.any(task => task.has_lost_its_time()) {
+      block.damage.push(at + offset)
+    }
   }
 
   block

@@ -124,7 +124,10 @@ fn Cursor.confirm_delayed(edit self, turn: Turn) {
 
 fn Cursor.read_again(edit self, turn: Turn, id: Position) -> Task? {
   found = turn.look_up(id)
-  if found == :damage { @log_damage(id - id % sector_size) }
+  if found == :damage or (found is :task(task) and task.has_lost_its_time()) {
+    @log_damage(id - id % sector_size)
+  }
+
   if found is :task(task) { task } else { none }
 }
 

@@ -1,5 +1,6 @@
 // What a worker reads as it searches a queue, and what it logs if that's damaged.
 import system { FakeDisk, FakeLog }
+import tasks
 import ./fakes { FakeHoles }
 import ./holes { Holes }
 import ./queue { Queue }
@@ -106,4 +107,15 @@ test "behind many delayed tasks, an idle worker reads no more than behind one" {
   before = Disk.read_at.calls.size
   expect worker.take_next() is none and worker.has_delayed()
   expect Disk.read_at.calls.size - before == 2  // the header and one task
+}
+
+test "a worker logs a time that's damaged while it waits for it, and doesn't take that task" {
+  store.create("q", 3)
+  var worker = queue.open("q")
+  _ = worker.add(["a"], :after(60))
+  expect worker.take_next() is none
+
+  Fs.files["q"][4112] ^= 1
+  _ = tasks.sleep(each(0s, 60s))
+  expect worker.take_next() is none and not worker.has_delayed() and logged_sectors() == [4096]
 }

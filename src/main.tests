@@ -619,3 +619,24 @@ test "retry --all does what it can in a damaged queue, and names the sector" {
     expect run_command("q list").stdout == "4096 waiting 0 496\n5120 waiting 0 4\n"
   })
 }
+
+test "a task whose time is damaged is reported and set aside, until it's retried by its id" {
+  with_queue(() => {
+    _ = run_command("q add --delay 3600 one")
+    _ = run_command("q add two")
+    flip_byte(each(4112, 4118, 4120, 4127))
+
+    report = refuses("q: tasks may have been lost in the damaged sectors at [4096]")
+    expect run_command("q retry --all") == report
+    expect run_command("q list")
+      == CommandResult { ..report, stdout: "4096 aside 0 3\n4144 waiting 0 3\n" }
+    expect run_command("q show 4096") == prints("one")
+    expect run_command("q session", input: "take\ndone 4144\ntake\n") == CommandResult {
+      stdout: "task 4144 1 3\ntwo\ndone\nempty\n",
+      stderr: "shrinkq: tasks may have been lost in the damaged sector at 4096\n",
+    }
+
+    expect run_command("q retry 4096") == prints("")
+    expect run_command("q list") == prints("4096 waiting 0 3\n")
+  })
+}

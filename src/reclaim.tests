@@ -128,3 +128,13 @@ test "a block of finished tasks goes back when padding fills it" {
   worker.finish(ids[0])
   expect worker.add(["later"], :after(60)) == [8192] and picture() == ".#"
 }
+
+test "a task whose time is damaged gives its blocks back once it's done" {
+  var worker = queue_of([]).0
+  _ = worker.add(["x".repeat(10_000)], :after(60))
+  Fs.files["q"][4112] ^= 1
+  worker.sweep()
+  expect picture() == "###"
+  worker.finish(4096)
+  expect picture() == "..#"
+}

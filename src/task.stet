@@ -94,6 +94,8 @@ pub fn Task.delayed_until(self, max_attempts: MaxAttempts, now: Moment) -> Momen
   if @status(max_attempts, now, is_leased: false) == :delayed { time } else { none }
 }
 
+pub fn Task.has_lost_its_time(self) -> Bool { @timer == :damaged and not @is_done }
+
 pub fn Task.count_attempt(edit self) {
   require @attempts < u8.max_value()
   claim @attempts == old @attempts + 1 and @is_done == old @is_done
