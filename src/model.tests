@@ -1,14 +1,15 @@
 // Runs two workers on generated steps, beside a plain list that's written from the spec.
+import clock { FakeClock }
 import system { FakeDisk, FakeLog }
 import ./fakes { FakeHoles }
 import ./holes { Holes }
 import ./queue { Queue }
+import ./schedule { RetryDelay }
 import ./store
-import ./task { Status }
+import ./task { MaxAttempts, Status }
 
 with Fs, Disk, FileInfo, FileControl = FakeDisk.new(), Holes = FakeHoles.new(), Log = FakeLog.new()
-
-const max_attempts = 2
+with Clock = FakeClock { frozen: true }
 
 type Worker = Int where 0 <= it <= 1
 
@@ -20,13 +21,30 @@ table Length | bytes: Size {
   long       | 9000
 }
 
+table Span | seconds: Int {
+  second   | 1
+  minute   | 60
+  day      | 86_400
+}
+
+// A second wait in the slow queue is cut to a day.
+table Settings | max_attempts: MaxAttempts | retry_delay: RetryDelay? {
+  at_once      | 2                         | none
+  quick        | 2                         | 60
+  slow         | 3                         | 86_340
+}
+
 // A u8 picks one of the tasks so far.
 type Step =
   | add(Length)
+  | add_later(Length, Span)
   | next(Worker)
   | finish(Worker, u8)
   | give_up(Worker)
   | retry(u8)
+  | retry_all
+  | wait(Span)
+  | set_clock_back(Span)
   | kill(Worker)
   | cut_power(seed: u8)
 
@@ -36,22 +54,47 @@ data Plain {
   id: Size,
   end: Size,
   payload: List<u8>,
+  due_ms: Int = 0,
   attempts: Int = 0,
   holder: Worker? = none,
   is_done: Bool = false,
 }
 
-fn Plain.status(self) -> Status {
+fn Plain.status(self, settings: Settings) -> Status {
   if @is_done { return :done }
   if @holder is not none { return :running }
-  if @attempts == max_attempts { :set_aside } else { :waiting }
+  if @attempts == settings.max_attempts { return :set_aside }
+  if Clock.ms < @due_ms { :delayed } else { :waiting }
+}
+
+fn Plain.start_waiting(edit self, settings: Settings) {
+  seconds = settings.retry_delay else return
+  @due_ms = Clock.ms + 1000 * min(seconds * 2.pow(@attempts - 1), 86_400)
+}
+
+fn Plain.retry(edit self, settings: Settings) {
+  if @status(settings) == :set_aside { @attempts = 0 }
+  @due_ms = 0
 }
 
 type World {
+  settings: Settings,
   workers: List<Queue>,
   tasks: List<Plain> = [],
   torn: List<Size> = [],    // the zeroed sectors of the blocks whose punch a power cut tore
   kept: Set<Size> = Set(),  // the blocks that are never given back because of those
+}
+
+fn World.new(settings: Settings) -> World {
+  store.create("q", settings.max_attempts, settings.retry_delay)
+  World { settings, workers: [queue.open("q"), queue.open("q")] }
+}
+
+fn World.add(edit self, length: Length, delay: schedule.Delay) {
+  payload = List.filled_by(length.bytes, i => u8(1 + (i + @tasks.size) % 255))
+  id = @workers[0].add([payload], :after(delay))[0]
+  due_ms = if delay == 0 { 0 } else { Clock.ms + 1000 * delay }
+  @tasks.push(Plain { id, end: Fs.files["q"].size, payload, due_ms })
 }
 
 fn is_zeros(file: [u8], at: Size, size: Size) -> Bool {
@@ -60,20 +103,20 @@ fn is_zeros(file: [u8], at: Size, size: Size) -> Bool {
 
 fn World.apply(edit self, step: Step) {
   match step {
-    :add(length) => {
-      payload = List.filled_by(length.bytes, i => u8(1 + (i + @tasks.size) % 255))
-      id = @workers[0].add([payload])[0]
-      @tasks.push(Plain { id, end: Fs.files["q"].size, payload })
-    }
+    :add(length) => @add(length, 0)
+    :add_later(length, span) => @add(length, span.seconds)
     :next(worker) => {
       handout = @workers[worker].take_next()
-      oldest = @tasks.find_where(task => task.status() == :waiting) else {
+      oldest = @tasks.find_where(task => task.status(@settings) == :waiting) else {
         expect handout is none
+        expect @workers[worker].has_delayed()
+          == @tasks.any(task => task.status(@settings) == :delayed)
         return
       }
 
       edit task = @tasks[oldest]
       (task.attempts, task.holder) = (task.attempts + 1, worker)
+      task.start_waiting(@settings)
       expect handout is some(given)
         and (given.id, Int(given.attempt), given.payload) == (task.id, task.attempts, task.payload)
     }
@@ -90,17 +133,32 @@ fn World.apply(edit self, step: Step) {
     }
     :give_up(worker) => if @tasks.find_last_where(task => task.holder == worker) is some(newest) {
       @tasks[newest].holder = none
-      expect @workers[worker].give_up(@tasks[newest].id) == @tasks[newest].status()
+      @tasks[newest].start_waiting(@settings)
+      expect @workers[worker].give_up(@tasks[newest].id) == @tasks[newest].status(@settings)
     }
     :retry(pick) => if not @tasks.is_empty() {
       edit task = @tasks[Int(pick) % @tasks.size]
-      if task.status() == :set_aside {
+      if task.status(@settings) is :set_aside | :delayed {
         @workers[0].retry(task.id)
-        task.attempts = 0
+        task.retry(@settings)
       } else {
         expect @workers[0].retry(task.id) fails queue.Refusal(_)
       }
     }
+    :retry_all => {
+      var ids = List<Size>()
+      for edit task in @tasks {
+        if task.status(@settings) == :set_aside
+            or (task.status(@settings) == :delayed and task.attempts > 0) {
+          task.retry(@settings)
+          ids.push(task.id)
+        }
+      }
+
+      expect @workers[0].retry_all().ids.map(id => Size(id)) == ids
+    }
+    :wait(span) => Clock.ms += 1000 * span.seconds
+    :set_clock_back(span) => Clock.ms -= 1000 * span.seconds
     :kill(worker) => @restart(worker)
     :cut_power(seed) => {
       before = copy Fs.files["q"]
@@ -144,8 +202,13 @@ fn World.compare(self) {
   survey = @workers[1].survey()
   expect survey.damage.map(at => Size(at)) == @torn
   expect survey.unfinished.map(entry => (Int(entry.task.position), entry.status))
-    == unfinished.map(task => (Int(task.id), task.status()))
-  for task in unfinished { expect @workers[1].payload(task.id) == task.payload }
+    == unfinished.map(task => (Int(task.id), task.status(@settings)))
+  for index, task in unfinished {
+    expect @workers[1].payload(task.id) == task.payload
+    if task.status(@settings) == :delayed {
+      expect survey.unfinished[index].task.timer == :until(Moment.from_ms(task.due_ms))
+    }
+  }
 
   // A whole block is a hole exactly if no unfinished task has a byte in it, and no damage keeps it.
   file = Fs.files["q"]
@@ -157,8 +220,7 @@ fn World.compare(self) {
 }
 
 test "the queue agrees with a plain list" (lengths: [Length; 4], steps: Steps) {
-  store.create("q", max_attempts)
-  var world = World { workers: [queue.open("q"), queue.open("q")] }
+  var world = World(each(Settings.all))
   for length in lengths { world.apply(:add(length)) }
   for step in steps {
     world.apply(step)
@@ -167,8 +229,7 @@ test "the queue agrees with a plain list" (lengths: [Length; 4], steps: Steps) {
 }
 
 test "the queue agrees with a plain list after a power cut that may tear a punch" {
-  store.create("q", max_attempts)
-  var world = World { workers: [queue.open("q"), queue.open("q")] }
+  var world = World(each(Settings.at_once, :quick))
   var steps = List.filled(each(0, 8), Step.add(:empty))
   long = u8(steps.size)
   steps.extend([
@@ -191,8 +252,7 @@ test "the queue agrees with a plain list after a power cut that may tear a punch
 type Move = take_first | take_second | fail_first | fail_second | retry_oldest
 
 test "two busy workers get their tasks in the plain list's order" (moves: [Move; 40]) {
-  store.create("q", max_attempts)
-  var world = World { workers: [queue.open("q"), queue.open("q")] }
+  var world = World(:at_once)
   for _ in 0..8 { world.apply(:add(:empty)) }
   for move in moves {
     world.apply(match move {
@@ -201,7 +261,25 @@ test "two busy workers get their tasks in the plain list's order" (moves: [Move;
       :fail_first => :give_up(0)
       :fail_second => :give_up(1)
       :retry_oldest =>
-        :retry(u8(world.tasks.find_where(task => task.status() == :set_aside) else 0))
+        :retry(u8(world.tasks.find_where(task => task.status(world.settings) == :set_aside) else 0))
+    })
+  }
+
+  world.compare()
+}
+
+// The same goes for tasks that fail and wait again and again.
+type TimedMove = next(Worker) | give_up(Worker) | wait(Span) | rare(Step)
+
+test "two busy workers wait as long as the plain list does" (moves: [TimedMove; 40]) {
+  var world = World(each(Settings.quick, :slow))
+  for _ in 0..3 { world.apply(:add(:empty)) }
+  for move in moves {
+    world.apply(match move {
+      :next(worker) => :next(worker)
+      :give_up(worker) => :give_up(worker)
+      :wait(span) => :wait(span)
+      :rare(step) => step
     })
   }
 
