@@ -640,3 +640,16 @@ test "a task whose time is damaged is reported and set aside, until it's retried
     expect run_command("q list") == prints("4096 waiting 0 3\n")
   })
 }
+
+test "retry --all and another command at once act as if one ran after the other" {
+  set_time_limit(120s)
+  scenarios.run(main, autostart: false, () => {
+    _ = run_command("q create --max-attempts 1")
+    _ = run_command("q add one two")
+    _ = session_with(["take", "take"])
+    check_concurrent(
+      "q retry --all",
+      each("q retry --all", "q retry 4128", "q done 4096", "q list"),
+    )
+  })
+}

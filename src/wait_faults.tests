@@ -1,0 +1,121 @@
+// Interrupts the work on a queue with a retry delay at each of its changes to the disk, and cuts
+// the power. No task may then come early, or never.
+import clock { FakeClock }
+import system { FakeDisk, FakeLog }
+import ./fakes { FakeHoles }
+import ./holes { Holes }
+import ./queue { Queue }
+import ./schedule
+import ./store
+
+with Fs, Disk, FileInfo, FileControl = FakeDisk.new(), Holes = FakeHoles.new(), Log = FakeLog.new()
+with Clock = FakeClock { frozen: true }
+
+type Fault = power_cut | failed_change
+
+// Each test's work makes fewer changes than this, which `interrupt` checks.
+const most_changes = 40
+
+// Runs `work` with a fault at each change in turn, and returns whether it got to its end.
+fn interrupt<E>(fault: Fault, work: fn() fails E) -> Bool {
+  after_changes = each(0..=most_changes)
+  match fault {
+    :power_cut => Disk.power_loss_after = after_changes
+    :failed_change => Fs.failing_changes = [after_changes]
+  }
+
+  var has_ended = true
+  work() catch _ { has_ended = false }
+  Fs.failing_changes = []
+  expect has_ended or after_changes < most_changes
+  has_ended
+}
+
+data Promise { payload: List<u8>, due_ms: Int }
+
+fn add(edit promises: Map<Size, Promise>, worker: Queue, size: Size, delay: schedule.Delay) {
+  payload = List.filled(size, u8(1 + size % 255))
+  id = worker.add([payload], :after(delay))[0]
+  promises[id] = Promise { payload, due_ms: Clock.ms + 1000 * delay }
+}
+
+// Leaves a task for later, one that has failed and one that's still held.
+fn work(edit promises: Map<Size, Promise>) {
+  var worker = queue.open("q")
+
+  // The second task comes after padding, and the third has its time at the very end of a sector.
+  add(edit promises, worker, 464, delay: 30)
+  add(edit promises, worker, 448, delay: 0)
+  add(edit promises, worker, 5000, delay: 0)
+  expect promises.keys() == [4096, 4608, 5088]
+
+  for id in [4608, 5088] {
+    handout = worker.take_next()
+    expect handout?.id == id
+    promises[id].due_ms = Clock.ms + 60_000
+  }
+
+  Clock.ms += 10_000
+  status = worker.give_up(5088)
+  expect status == :delayed
+  promises[5088].due_ms = Clock.ms + 60_000
+}
+
+test "whatever fails, no task is handed out before its time, and each is offered after it" {
+  store.create("q", 3, retry_delay: 60)
+  var promises = Map<Size, Promise>()
+  has_ended = interrupt(each(Fault.all), () => work(edit promises))
+  Disk.restart(each(0..6))
+
+  var worker = queue.open("q")
+  for _ in 0..8 {
+    while worker.take_next() is some(handout) {
+      promise = promises.swap_remove(handout.id) else continue
+      expect handout.payload == promise.payload and Clock.ms >= promise.due_ms
+      expect not has_ended or Clock.ms == promise.due_ms
+    }
+
+    Clock.ms += 10_000
+  }
+
+  expect promises.is_empty()
+}
+
+// Returns a running worker that has gone past a task that's set aside, one that's done, one that's
+// delayed after an attempt and one for later.
+fn worker_after_an_outage() -> Queue {
+  store.create("q", 2, retry_delay: 60)
+  var worker = queue.open("q")
+  expect worker.add(["aside", "done", "failed"]) == [4096, 4144, 4192]
+  _ = worker.add(["later"], :after(3600))
+  while worker.take_next() is some(handout) { _ = worker.give_up(handout.id) }
+  worker.finish(4144)
+  worker.retry(4096)
+  expect worker.take_next()?.id == 4096 and worker.give_up(4096) == :set_aside
+  expect worker.take_next() is none
+  worker
+}
+
+fn take_all(edit worker: Queue) -> List<Int> {
+  var ids = List<Int>()
+  while worker.take_next() is some(handout) { ids.push(handout.id) }
+  ids
+}
+
+test "a power cut undoes no retry --all that was confirmed, and frees no other task" {
+  _ = worker_after_an_outage()
+  has_ended = interrupt(each(Fault.all), () => _ = queue.open("q").retry_all())
+  Disk.restart(each(0..6))
+
+  var worker = queue.open("q")
+  taken = take_all(edit worker)
+  expect taken == [4096, 4192] or (not has_ended and taken.all(id => id == 4096 or id == 4192))
+  expect worker.survey().unfinished.map(entry => Int(entry.task.position)) == [4096, 4192, 4240]
+}
+
+test "wherever retry --all stops, a running worker finds each task that's waiting" {
+  var worker = worker_after_an_outage()
+  _ = interrupt(:failed_change, () => _ = queue.open("q").retry_all())
+  waiting = worker.survey().unfinished.filter(entry => entry.status == :waiting)
+  expect take_all(edit worker) == waiting.map(entry => Int(entry.task.position))
+}
