@@ -44,6 +44,11 @@ claim before Turn.commit(turn) inside Store.with_turn {
     and turn.header.retry_delay == found.retry_delay
 }
 
+// Whether a task is due, and how long it waits, go by the clock as it was read during this turn.
+claim before Turn.save(turn, _) inside Store.with_turn {
+  any Clock.now returned now { now == turn.now }
+}
+
 // A cell is only saved over that of a task which this turn read.
 claim before Turn.save(_, task) inside Store.with_turn {
   any Turn.look_up returned :task(found) { store.may_replace(found, task) }

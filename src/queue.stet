@@ -2,9 +2,8 @@
 // the Queue, which ends its leases.
 import io
 import tasks
-import ./block
 import ./cursor { Cursor }
-import ./header { first_position }
+import ./header { block_size, first_position }
 import ./reclaim
 import ./schedule { Start }
 import ./sector
@@ -43,6 +42,9 @@ pub fn Queue.add(self, payloads: [[u8]], start: Start = :after(0)) -> List<Posit
     }
   }
 
+  // It changes no task that was there already.
+  claim before Turn.save(_, task) { task.is_done and store.was_read(task) }
+
   claim after io.File.write_at(_, _, _) returned _ {
     if succeeds { io.File.sync returned _ }
   }
@@ -52,7 +54,7 @@ pub fn Queue.add(self, payloads: [[u8]], start: Start = :after(0)) -> List<Posit
     ids = turn.append(payloads, start)
 
     // Padding has filled the last block. If its tasks are done already, nothing else would free it.
-    if ids.first() is some(first) and block.start_of(first) > end {
+    if ids.first() is some(first) and first % block_size == 0 and first > end {
       reclaim.commit_and_punch(turn, end, first)
     }
 
@@ -63,17 +65,19 @@ pub fn Queue.add(self, payloads: [[u8]], start: Start = :after(0)) -> List<Posit
 // Hands out the oldest waiting task. No other worker gets it until this one finishes it, gives it
 // up or ends. A cancel only stops this while it's waiting for its turn, so it costs no attempt.
 pub fn Queue.take_next(edit self) -> Handout? {
-  // The task was unfinished and had attempts left, and this attempt is one more than it had used.
+  // The task was unfinished and due, and had attempts left. This attempt is one more than it had
+  // used.
   claim if succeeds and result is some(handout) {
     any Cursor.lease_next(_, turn) returned some(found) {
       found.position == handout.id
         and not found.is_done
+        and found.is_due(turn.now)
         and handout.attempt == found.attempts + 1
         and handout.attempt <= turn.header.max_attempts
     }
   }
 
-  // It only raises the counts of unfinished tasks, and changes nothing else about them.
+  // It only raises the counts of unfinished tasks, and changes nothing else but their times.
   claim before Turn.save(_, task) {
     last Cursor.lease_next(_, _) returned some(found) and is_recount(found, task)
   }
@@ -85,10 +89,12 @@ pub fn Queue.take_next(edit self) -> Handout? {
     }
   }
 
-  // The new count has been written, and is on the disk.
+  // The new count has been written, along with any wait, and is on the disk.
   claim if succeeds and result is some(handout) {
-    any Turn.save(_, task) returned _ {
-      task.position == handout.id and task.attempts == handout.attempt
+    any Turn.save(turn, task) returned _ {
+      task.position == handout.id
+        and task.attempts == handout.attempt
+        and any Clock.now returned now { waits_from(now, turn, task) }
     }
   }
 
@@ -101,6 +107,15 @@ pub fn Queue.take_next(edit self) -> Handout? {
 
 // Whether a task was delayed when `take_next` last returned none.
 pub fn Queue.has_delayed(self) -> Bool { @cursor.has_delayed() }
+
+// If the task has to wait after its latest attempt, and has a time, that counts from `now`.
+spec fn waits_from(now: Moment, turn: Turn, task: Task) -> Bool {
+  if turn.header.retry_delay is some(delay)
+      and task.attempts < turn.header.max_attempts
+      and task.timer is :until(time) {
+    time == now + schedule.wait_after(task.attempts, delay)
+  }
+}
 
 spec fn is_recount(found: Task, saved: Task) -> Bool {
   not found.is_done
@@ -218,8 +233,21 @@ pub fn Queue.sweep(self) {
 pub fn Queue.give_up(edit self, id: Position) -> Status {
   claim if succeeds and result == :done { was_marked_done(id) }
 
-  // It changes no task, and all that it writes is on the disk when it returns.
-  claim before Turn.save(_, task) { task.is_done and store.was_read(task) }
+  // It changes nothing but this task's time, and only to start a wait.
+  claim before Turn.save(turn, task) {
+    last Turn.look_up(_, _) returned :task(found)
+      and found.position == id
+      and if found.is_done { task == found } else { is_postponed(turn, found, task) }
+  }
+
+  // If the task has to wait, that's been written.
+  claim if succeeds and result != :done {
+    any Turn.look_up(turn, _) returned :task(found) {
+      found.position == id and (not has_to_wait(turn, found) or Turn.save returned _)
+    }
+  }
+
+  // All that it writes is on the disk when it returns.
   claim after io.File.write_at(_, _, _) returned _ {
     if succeeds { io.File.sync returned _ }
   }
@@ -240,13 +268,29 @@ pub fn Queue.give_up(edit self, id: Position) -> Status {
   })
 }
 
+spec fn has_to_wait(turn: Turn, task: Task) -> Bool {
+  turn.header.retry_delay is not none and task.attempts < turn.header.max_attempts
+}
+
+spec fn is_postponed(turn: Turn, found: Task, saved: Task) -> Bool {
+  has_to_wait(turn, found)
+    and saved
+      == Task(found.position, found.size, found.checksum, found.attempts, timer: saved.timer)
+    and (saved.timer is :until(_)) == (found.timer is :until(_))
+    and waits_from(turn.now, turn, saved)
+}
+
 // Makes a task that's delayed or set aside waiting. It keeps its place in the order.
 pub fn Queue.retry(self, id: Position) {
   // It only changes this task, as a retry should. A task that's done is left as it was.
   claim before Turn.save(_, task) {
     last Turn.look_up(turn, _) returned :task(found)
       and found.position == id
-      and if found.is_done { task == found } else { is_retry(turn, found, task) }
+      and if found.is_done {
+        task == found
+      } else {
+        may_retry(turn, found) and is_retry(turn, found, task)
+      }
   }
 
   // Workers have been told before the task changes, and the change is on the disk when it returns.
@@ -267,42 +311,77 @@ pub fn Queue.retry(self, id: Position) {
 
   @store.with_turn((edit turn) => {
     task = unfinished_task(turn, id) else fail Refusal.already_done
-    status = @status_of(turn, task)
-    if status is not :set_aside | :delayed { fail Refusal.not_set_aside }
-    make_waiting(edit turn, [Entry { task, status }])
+    if @status_of(turn, task) is not :set_aside | :delayed { fail Refusal.not_set_aside }
+    make_waiting(edit turn, [task])
   })
 }
 
 // Retries each task that's set aside or delayed, unless it has yet to have its first attempt.
 pub fn Queue.retry_all(self) -> Retried {
+  // It only chooses tasks that it read as set aside or delayed, and that have had an attempt.
+  claim before make_waiting(turn, chosen) {
+    every task in chosen {
+      was_scanned(task) and may_retry(turn, task) and task.attempts > 0
+    }
+  }
+
+  // It changes no others.
+  claim before Turn.save(turn, task) {
+    last failed_tasks(_) returned chosen and any found in chosen { is_retry(turn, found, task) }
+  }
+
+  // Workers have been told before a task changes, and each that's named is changed on the disk.
+  claim before Turn.save(_, _) { Turn.announce_retry returned _ }
+  claim if succeeds {
+    every id in result.ids {
+      any Turn.save(_, task) returned _ { task.position == id }
+    }
+  }
+
+  claim after io.File.write_at(_, _, _) returned _ {
+    if succeeds { io.File.sync returned _ }
+  }
+
   @store.with_turn((edit turn) => {
     survey = @survey_in(turn)
-    chosen = survey.unfinished.filter(
-      entry => entry.status is :set_aside | :delayed and entry.task.attempts > 0
-    )
+    chosen = failed_tasks(survey)
     make_waiting(edit turn, chosen)
-    Retried { ids: chosen.map(entry => entry.task.position), damage: survey.damage }
+    Retried { ids: chosen.map(task => task.position), damage: survey.damage }
   })
+}
+
+fn failed_tasks(survey: Survey) -> List<Task> {
+  claim every task in result {
+    task.attempts > 0 and any entry in survey.unfinished {
+      entry.task == task and entry.status is :set_aside | :delayed
+    }
+  }
+
+  survey.unfinished
+    .filter(entry => entry.status is :set_aside | :delayed and entry.task.attempts > 0)
+    .map(entry => entry.task)
 }
 
 // A task that was delayed keeps its count, and one that was set aside gets a new set of attempts.
 spec fn is_retry(turn: Turn, found: Task, saved: Task) -> Bool {
-  status = found.status(turn.header.max_attempts, turn.now, is_leased: false)
-  status is :set_aside | :delayed
-    and store.may_replace(found, saved)
-    and not saved.is_done
-    and saved.attempts == (if status == :delayed { found.attempts } else { 0 })
+  was_set_aside = found.attempts >= turn.header.max_attempts or found.timer == :damaged
+  store.may_replace(found, saved)
+    and saved.is_done == found.is_done
+    and saved.attempts == (if was_set_aside { 0 } else { found.attempts })
     and saved.is_due(schedule.at_once)
 }
 
-fn make_waiting(edit turn: Turn, entries: [Entry]) {
-  // This comes first, so that a kill can't leave a waiting task that no worker will look for.
-  if not entries.is_empty() { turn.announce_retry() }
+spec fn may_retry(turn: Turn, task: Task) -> Bool {
+  task.status(turn.header.max_attempts, turn.now, is_leased: false) is :set_aside | :delayed
+}
 
-  for entry in entries {
-    var task = copy entry.task
-    if entry.status == :set_aside { task.forget_attempts() }
-    task.forget_time()
+fn make_waiting(edit turn: Turn, chosen: [Task]) {
+  // This comes first, so that a kill can't leave a waiting task that no worker will look for.
+  if not chosen.is_empty() { turn.announce_retry() }
+
+  for found in chosen {
+    var task = copy found
+    task.retry(turn.header.max_attempts)
     turn.save(task)
   }
 
@@ -327,18 +406,36 @@ pub fn Queue.payload(self, id: Position) -> List<u8> {
 pub fn Queue.survey(self) -> Survey { @store.with_turn((edit turn) => @survey_in(turn)) }
 
 fn Queue.survey_in(self, turn: Turn) -> Survey {
+  claim if succeeds {
+    every entry in result.unfinished { was_found(turn, entry) }
+  }
+
   var survey = Survey {}, at: Size = first_position
-  while turn.next_block(at) is some(found) {
-    for task in found.tasks {
+  while turn.next_block(at) is some(block) {
+    invariant every entry in survey.unfinished { was_found(turn, entry) }
+
+    for task in block.tasks {
+      invariant every entry in survey.unfinished { was_found(turn, entry) }
+
       if task.is_done { continue }
       survey.unfinished.push(Entry { task, status: @status_of(turn, task) })
     }
 
-    survey.damage.extend(found.damage)
-    at = found.at + found.size
+    survey.damage.extend(block.damage)
+    at = block.at + block.size
   }
 
   survey
+}
+
+// The task has been read from the file, and if its status allows a retry, so does its cell.
+spec fn was_found(turn: Turn, entry: Entry) -> Bool {
+  was_scanned(entry.task)
+    and if entry.status is :set_aside | :delayed { may_retry(turn, entry.task) }
+}
+
+spec fn was_scanned(task: Task) -> Bool {
+  any Turn.next_block returned some(block) { block.tasks.has(task) }
 }
 
 fn Queue.status_of(self, turn: Turn, task: Task) -> Status {

@@ -8,9 +8,25 @@ pub type RetryDelay = Int where 1 <= it <= longest_wait  // in seconds
 
 // How long a task waits once its attempt of this number has failed.
 pub fn wait_after(attempt: u8, delay: RetryDelay) -> Duration {
+  claim result == Duration.from_seconds(min(doubled(delay, Int(attempt) - 1), 86_400))
+
+  // However many failures there have been, the wait neither vanishes nor runs away.
+  claim 1s <= result <= 24h
+
   var seconds: Int = delay
-  for _ in 1..Int(attempt) { seconds = min(2 * seconds, longest_wait) }
+  for earlier in 1..Int(attempt) {
+    invariant seconds == min(doubled(delay, earlier - 1), longest_wait)
+
+    seconds = min(2 * seconds, longest_wait)
+  }
+
   Duration.from_seconds(seconds)
+}
+
+spec fn doubled(seconds: Int, times: Int) -> Int {
+  claim if seconds >= 1 { result >= seconds }
+
+  if times <= 0 { seconds } else { 2 * doubled(seconds, times - 1) }
 }
 
 // When the tasks of an add are first due.

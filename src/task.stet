@@ -111,24 +111,20 @@ pub fn Task.delay_until(edit self, time: Moment) {
   if @timer is :until(_) { @timer = :until(time) }
 }
 
-// Lets the task run at once, even if its time was damaged.
-pub fn Task.forget_time(edit self) {
-  claim @attempts == old @attempts and @is_done == old @is_done
-  claim @timer == :absent or @timer == :until(schedule.at_once)
-
-  if @timer != :absent { @timer = :until(schedule.at_once) }
-}
-
 pub fn Task.finish(edit self) {
   claim @is_done
 
   @is_done = true
 }
 
-pub fn Task.forget_attempts(edit self) {
-  claim @attempts == 0 and @is_done == old @is_done
+// A task that was delayed keeps its count, and one that was set aside gets a new set of attempts.
+pub fn Task.retry(edit self, max_attempts: MaxAttempts) {
+  claim @is_done == old @is_done and @attempts < max_attempts and @is_due(schedule.at_once)
+  claim @attempts
+    == if old @attempts >= max_attempts or old @timer == :damaged { 0 } else { old @attempts }
 
-  @attempts = 0
+  if @attempts >= max_attempts or @timer == :damaged { @attempts = 0 }
+  if @timer != :absent { @timer = :until(schedule.at_once) }
 }
 
 pub fn Task.set_aside(edit self, max_attempts: MaxAttempts) {
