@@ -415,8 +415,6 @@ fn Queue.survey_in(self, turn: Turn) -> Survey {
     invariant every entry in survey.unfinished { was_found(turn, entry) }
 
     for task in block.tasks {
-      invariant every entry in survey.unfinished { was_found(turn, entry) }
-
       if task.is_done { continue }
       survey.unfinished.push(Entry { task, status: @status_of(turn, task) })
     }
