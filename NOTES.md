@@ -24,7 +24,9 @@ None.
 - A task that failed is offered again ahead of newer ones, at once unless the queue has a retry delay.
   A retried task keeps its place too.
 - `--delay` counts from when the add has read its input and got its turn at the file.
+- A wait from the handout counts from just before the attempt is counted on disk.
 - A delayed task that's retried keeps its count, so its next wait is still twice the last.
+- If the clock was set back during an attempt that fails, workers start a new pass, as after a `retry`.
 - `work --drain` doesn't wait for a task that another worker is running, even if that then fails.
 - `retry --all` doesn't read payloads, so it also retries a task whose payload is damaged.
 - There's no time limit on a task. A worker that hangs keeps its task until it's killed.

@@ -27,6 +27,7 @@ $ shrinkq jobs.q work --until-empty wc -c
 $ shrinkq jobs.q status
 waiting 0
 running 0
+delayed 0
 aside 1
 file-bytes 10326784
 disk-bytes 12288
@@ -34,12 +35,14 @@ disk-bytes 12288
 
 | `shrinkq FILE …` | What it does |
 |-|-|
-| `create [--max-attempts N]` | Makes an empty queue. N is from 1 to 255, and is 3 by default |
+| `create [--max-attempts N] [--retry-delay SECONDS]` | Makes an empty queue. N is from 1 to 255, and is 3 by default. With a delay of 1 to 86400, a failed task waits (below) |
 | `add [TASK...]`, `add --lines` | Adds each argument, or else all of standard input, or each line of it. It adds all or none, and prints the ids once they're on disk |
-| `work [--until-empty] PROGRAM [ARG...]` | Runs the program on each task, which it gets as its standard input, with `SHRINKQ_ID` and `SHRINKQ_ATTEMPT` set. Exit code 0 means done. SIGTERM or Ctrl-C lets the running task end first |
+| `add --delay SECONDS …`, `add --at TIME …` | The same, for later: in 0 to 315360000 seconds, or at a time in UTC from 1970 to 9999, written exactly like `2099-01-01T00:00:00Z` |
+| `work [--until-empty \| --drain] PROGRAM [ARG...]` | Runs the program on each task, which it gets as its standard input, with `SHRINKQ_ID` and `SHRINKQ_ATTEMPT` set. Exit code 0 means done. SIGTERM or Ctrl-C lets the running task end first. `--until-empty` exits once no task is waiting, and `--drain` once none is waiting or delayed |
 | `session` | Talks to a worker of your own (below) |
 | `list`, `show ID`, `status` | Print each unfinished task's id, status, attempts and size; one task; or the totals |
-| `retry ID`, `done ID` | Offer a task that was set aside again, or mark any task as done |
+| `retry ID`, `done ID` | Make a task that's delayed or set aside waiting now, or mark any task as done |
+| `retry --all` | Retries each task that's set aside, or delayed after an attempt, and prints the ids, oldest first, once that's on disk. If it's killed, some may have been retried |
 
 It exits with 1 after a failure, and 2 for a wrong command line. Any number of producers and workers
 can use a queue at once. A worker that's killed after doing a task but before marking it gets it
@@ -64,18 +67,50 @@ done
 empty
 ```
 
+## Tasks that wait
+Until its time, a task is `delayed`. It holds up no other, and `list` adds its time, rounded up to a
+second. Then it's `waiting`, in its place by id, and an idle worker takes it within two seconds.
+```console
+$ shrinkq later.q create --retry-delay 60
+$ shrinkq later.q add --at 2099-01-01T00:00:00Z party
+4096
+$ shrinkq later.q list
+4096 delayed 0 5 2099-01-01T00:00:00Z
+```
+In a queue with `--retry-delay`, a task waits that long after its first failed attempt, and twice as
+long after each further one, up to a day. The wait counts from the failure, or from the handout if
+the worker was killed or its session ended. A last attempt sets the task aside at once. In other
+queues a failed task is offered again at once.
+
+A delayed task that's retried keeps its count. One that was set aside has its count cleared, so its
+waits start over.
+
+**Times follow the system's clock.** Each is stored as a date and time, even if it came from a delay.
+- If the clock is set forward, tasks become due that much sooner, and running workers notice.
+- If it's set back, they wait that much longer, and one that had become due may be delayed again. A
+  task that was added with no delay, or retried, has no time to wait for until its next attempt.
+- A wait that began while the clock was ahead lasts until the clock gets there again. `retry` ends it.
+
+Earlier builds refuse a queue that has a retry delay, and take a task that was added for later for
+damage. So replace them all before you use these options.
+
 ## If the file is damaged
 Only a whole 4 KiB block of zeros counts as given back, whether or not it takes up disk space. Any
 other zeroed sector between the header's block and the confirmed end is damage, even in a last block
 that isn't full and is all zeros. So is a sector with a cell that fails its checksum.
 
 - `list` and `status` print what they can, name the sector, and exit with 1. To find it, they read all
-  of the file that isn't a hole.
+  of the file that isn't a hole. `retry --all` does too, and retries what it can.
 - `show`, `retry` and `done` refuse an id there as damaged, and so does a session.
 - A worker or session that goes past the sector logs it before it hands out any later task, and goes
   on. It does so once in each pass through the queue, and a `retry` starts a new pass.
 - Adding still works.
 - Its block is kept, and so is each block with bytes of a task that started in that sector.
+
+**A damaged time** is never guessed at. Its task is set aside, whatever its count, and is kept whole.
+`list`, `status`, `retry --all` and workers name its sector, but every task there can still be used.
+`retry ID` or `done ID` mends it. So does `retry --all`, unless the task has had no attempt, since it
+may have been meant for much later.
 
 This has limits. If a power cut tears a punch inside a block, the zeros are reported as damage though
 nothing was lost, and that space is kept. A whole block that's lost to zeros goes unnoticed, so the
@@ -88,6 +123,10 @@ changed count of attempts goes unnoticed too.
   whatever has been punched out around it (src/sector.stet, src/cell.stet).
 - Counting an attempt or finishing a task changes one byte, which is synced before the reply. Holes
   are punched only after that sync (src/reclaim.stet).
+- A task that's for later, or in a queue with a retry delay, has 16 more bytes for its time. They're in
+  the same sector as its count, so an attempt and the wait after it reach the disk together.
+- A worker remembers the delayed tasks that it has passed, and reads them again when they're due
+  (src/cursor.stet).
 - A worker holds a task by a lock on its bytes, which the kernel drops if the worker dies. A task with
   no attempts left and no lock is set aside.
 - `fallocate` and `SEEK_DATA` are called from src/holes.c, which runs inside the program.
@@ -104,21 +143,28 @@ kernel's locks and syncs work, and that nothing else writes the file, not even a
 
 - **Changing the file.** A queue is only written, cut or punched while its lock is held. It's only cut
   at the confirmed end, which never moves back. Each write goes past that end, or replaces the header,
-  or replaces the cell of a task that was just read. That task keeps its size and checksum, and stays
-  done if it was done. The limit on attempts never changes.
+  or replaces the cell and time of a task that was just read. That task keeps its size and checksum,
+  and stays done if it was done. The limit on attempts and the retry delay never change.
 - **Adding.** The new tasks' positions are in order between the old end and the new one, with room for
   each payload. The end only moves once what was written is synced, and ids are only printed once the
-  new end is synced too. That the payloads are in those bytes, and that the right ids are printed, is
-  only tested.
+  new end is synced too. That the payloads and the right time are in those bytes, and that the right
+  ids are printed, is only tested.
 - **Handing out.** The task was just read as unfinished, and an exclusive lock at its position was
-  granted. A count one higher than the one that was read has been written and synced, and it's never
-  over the queue's limit. Taking a task only ever raises counts, and marks nothing as done.
+  granted. If it has a time, that's undamaged, and had come by the clock. A count one higher than the
+  one that was read has been written and synced, and it's never over the queue's limit. Taking a task
+  only ever raises counts and changes times, and marks nothing as done.
+- **Waiting.** A wait is the retry delay, doubled for each earlier attempt, up to a day. Unless it's
+  the last attempt, a task's time is set that far ahead in the write that counts the attempt, and
+  again when it fails. That's synced before the failure is confirmed, and leaves the count alone. That
+  every task in such a queue has room for a time, and is offered once it's due, is only tested.
 - **Finishing.** Before a task is confirmed as done, its mark has been written and synced, unless its
   whole block read as zeros. That includes "it's done" from `show` or `retry`. Finishing a task changes
-  no other, and a sweep, `fail` or `show` changes none.
-- **Retrying.** It only clears the count of the task that was named, which was unfinished and had no
-  attempts left. That comes after the call that tells running workers, and is synced before it's
-  confirmed. That they then find the task is only tested.
+  no other, and a sweep or `show` changes none. `fail` only changes that task's time.
+- **Retrying.** `retry ID` only changes the task that was named, and `retry --all` only ones that have
+  had an attempt. Each was read as delayed or set aside, and so not as done. Its time is cleared, and
+  its count too if it was set aside. That comes after the call that tells running workers, and is
+  synced before it's confirmed or its id is printed. That running tasks are left alone, that `--all`
+  misses none, and that workers then find them, is only tested.
 - **Punching.** Every byte that's punched is in a whole, undamaged block in which each task that was
   found is done, including one that runs in from an earlier block. Their marks are written again and
   synced first. Each such block that's looked at is punched, unless a call fails. A block's tasks are
@@ -134,9 +180,9 @@ kernel's locks and syncs work, and that nothing else writes the file, not even a
   src/output.c then says that no reader has gone. It never stops for a lost reader after a success.
 - **Sessions and commands.** A session only finishes a task that a `done` request names. It only
   answers `done`, or sends a task, once the queue has confirmed that task or handed it out. The
-  commands `done` and `retry` only succeed once the queue has confirmed them. Reading a request, and
+  commands `done` and `retry ID` only succeed once the queue has confirmed them. Reading a request, and
   the wording of a reply, are only tested.
-- **The format.** A task's cell and the header read back as they were written. A task that's looked
+- **The format.** A task's cell, its time and the header read back as they were written. A task that's looked
   up is what its cell says, and a payload that's handed out has that cell's size and checksum. A new
   header has the limit on attempts that it was given. Opening a queue syncs the folder that its path
   names, and gives src/holes.c the device and inode of the file it opened. Syncing the folder that a
@@ -144,15 +190,15 @@ kernel's locks and syncs work, and that nothing else writes the file, not even a
 
 ## What's only tested
 Besides what's named above: the order of tasks, that a task stays with one worker until its lease
-ends, that a valid request is accepted, logging damage, stopping at a signal, recovery after a kill or
-a power cut, and the C code.
+ends, that a valid request is accepted, reading and printing times, when `--drain` exits, logging
+damage, stopping at a signal, recovery after a kill or a power cut, and the C code.
 
-The tests compare two workers with a plain list, and cut the power or fail the disk at each change on
-a simulated disk. The scripts in test/ run the built program on real files. They kill workers at
-random, crash their programs, put a fault in each system call of src/holes.c, close their pipes and
-sockets, and skip a terabyte of holes. src/sample.q is a queue from an earlier build, which has to
-stay readable.
+The tests compare two workers with a plain list while the clock moves both ways, and cut the power or
+fail the disk at each change on a simulated disk. The scripts in test/ run the built program on real
+files. They kill workers at random, crash their programs, put a fault in each system call of
+src/holes.c, close their pipes and sockets, skip a terabyte of holes, and work behind 100,000 delayed
+tasks. src/sample.q is a queue from an earlier build, which has to stay readable.
 
 ## What's checked at run time
-The checksums of the header, of each cell and of each payload, and that src/holes.c has opened the
+The checksums of the header, of each cell, time and payload, and that src/holes.c has opened the
 same file as the rest of the program.
