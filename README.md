@@ -121,8 +121,8 @@ changed count of attempts goes unnoticed too.
 - The first block has a header, which says where the confirmed tasks end (src/header.stet).
 - Every 512-byte sector starts with a checksummed cell that says whose bytes it has, so it can be read
   whatever has been punched out around it (src/sector.stet, src/cell.stet).
-- Counting an attempt or finishing a task changes one byte, which is synced before the reply. Holes
-  are punched only after that sync (src/reclaim.stet).
+- Counting an attempt or finishing a task changes one byte of its cell, which is synced before the
+  reply. Holes are punched only after that sync (src/reclaim.stet).
 - A task that's for later, or in a queue with a retry delay, has 16 more bytes for its time. They're in
   the same sector as its count, so an attempt and the wait after it reach the disk together.
 - A worker remembers the delayed tasks that it has passed, and reads them again when they're due

@@ -6,7 +6,7 @@
 //   a time          microseconds since 1970: 8        a tag: 4           check: 4
 //
 // A task with a timer has kinds of its own, and its time is the next cell. That has a separate
-// check, so damage to it doesn't hide the task.
+// check, so neither damage to it nor a write that stops inside it hides the task.
 //
 // The check leaves out a task's first two bytes. So finishing a task or counting an attempt changes
 // a single byte, and a write that stops partway can't spoil the cell. The check does cover the
