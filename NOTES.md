@@ -7,7 +7,8 @@ None.
 1. No byte of an unfinished task is ever punched out, even if the task has been set aside.
 2. A task that was confirmed as done never comes back.
 3. Each attempt is counted on disk before the task is handed out, and a task that has used all its
-   attempts isn't handed out again unless someone asks for that.
+   attempts isn't handed out again unless someone asks for that. A task that's set aside stays so
+   until it's retried, however the limit changes.
 4. A task whose adding was confirmed is kept, byte for byte and at the same position, until it's
    done, through any kill or power cut.
 5. The oldest waiting task is handed out first, and to one worker at a time.
@@ -19,6 +20,9 @@ None.
 9. No task is handed out before its time, through any kill or power cut, unless someone retries it.
 10. A delayed task is kept byte for byte, and is offered once it's due, with no restart needed.
 11. Waiting uses no attempt, and `retry --all` never brings back a task that's done.
+12. Once `limit N` has succeeded, that's the limit until it's changed again, through any kill or power
+    cut.
+13. Changing the limit loses no task, and changes no task's id or bytes.
 
 ## Other rules
 - A task that failed is offered again ahead of newer ones, at once unless the queue has a retry delay.
@@ -27,6 +31,10 @@ None.
 - A wait from the handout counts from just before the attempt is counted on disk.
 - A delayed task that's retried keeps its count, so its next wait is still twice the last.
 - If the clock was set back during an attempt that fails, workers start a new pass, as after a `retry`.
+- If the limit is raised during a task's last attempt, and its worker is then killed, the task waits
+  from the handout, as after any other attempt.
+- A `limit N` that fails may still have changed the limit. One that raises it starts a new pass.
+- `limit N` doesn't report damage, and can't keep a task aside that's hidden in a damaged sector.
 - `work --drain` doesn't wait for a task that another worker is running, even if that then fails.
 - `retry --all` doesn't read payloads, so it also retries a task whose payload is damaged.
 - There's no time limit on a task. A worker that hangs keeps its task until it's killed.
@@ -36,7 +44,7 @@ None.
   be. A full disk, or a terminal that has hung up, doesn't count as a lost reader.
 - Whatever a task's program leaves running is killed when it exits, and its own exit code decides.
 - A task is confirmed as done by `done`, by a session's reply of `done`, even to `fail`, and by
-  "it's done" from `show` or `retry`. What `list` or `status` says may not be on the disk yet.
+  "it's done" from `show` or `retry`. What `list`, `status` or `limit` says may not be on the disk yet.
 - `done` is safe to repeat. Nothing is kept about the tasks in a hole, so it accepts any id there.
 - An `add` that fails or is killed before it prints its ids may still have added its tasks.
 - `add --lines` ends a line at LF or CR LF, and an empty line is an empty task.
