@@ -8,9 +8,9 @@
 // A task with a timer has kinds of its own, and its time is the next cell. That has a separate
 // check, so neither damage to it nor a write that stops inside it hides the task.
 //
-// The check leaves out a task's first two bytes. So finishing a task or counting an attempt changes
-// a single byte, and a write that stops partway can't spoil the cell. The check does cover the
-// cell's position, so a cell that's copied elsewhere isn't valid there.
+// The check leaves out a task's first two bytes. So finishing a task, keeping it aside or counting
+// an attempt changes a single byte, and a write that stops partway can't spoil the cell. The check
+// does cover the cell's position, so a cell that's copied elsewhere isn't valid there.
 import crc
 import ./task { PayloadSize, Position, Task, Timer }
 
@@ -21,6 +21,10 @@ const unfinished_kind = 0x55
 const done_kind = 0xaa
 const timed_unfinished_kind = 0x33
 const timed_done_kind = 0xcc
+
+// A task that's kept aside. Each of these is two bits from unfinished, and so six from done.
+const aside_kind = 0x56
+const timed_aside_kind = 0x35
 
 const continuation_kind = 0x0f
 const padding_kind = 0xf0
@@ -53,7 +57,7 @@ pub fn encode(cell: Cell, at: Position) -> [u8; cell_size] {
     :task(task) => {
       is_timed = task.timer != :absent
       var bytes = with_check(fixed_word(u64(task.size), is_timed), task.checksum, at)
-      bytes[0] = kind_of(is_timed, task.is_done)
+      bytes[0] = kind_of(is_timed, task.is_done, task.is_kept_aside)
       bytes[1] = task.attempts
       bytes
     }
@@ -62,11 +66,13 @@ pub fn encode(cell: Cell, at: Position) -> [u8; cell_size] {
   }
 }
 
-table kind_of(is_timed: Bool, is_done: Bool) -> u8 {
-  false | false => unfinished_kind
-  false | true  => done_kind
-  true  | false => timed_unfinished_kind
-  true  | true  => timed_done_kind
+table kind_of(is_timed: Bool, is_done: Bool, is_kept_aside: Bool) -> u8 {
+  false | false | false => unfinished_kind
+  false | false | true  => aside_kind
+  false | true  | _     => done_kind
+  true  | false | false => timed_unfinished_kind
+  true  | false | true  => timed_aside_kind
+  true  | true  | _     => timed_done_kind
 }
 
 // What the check covers of a task's first eight bytes.
@@ -99,14 +105,15 @@ pub fn decode(bytes: [u8], at: Position) -> Cell? {
   if kind == padding_kind and check == check_of(word, detail, at) { return :padding }
 
   size = word >> 16
-  is_timed = kind == timed_unfinished_kind or kind == timed_done_kind
+  is_timed = kind == timed_unfinished_kind or kind == timed_done_kind or kind == timed_aside_kind
   is_done = kind == done_kind or kind == timed_done_kind
-  if kind != kind_of(is_timed, is_done) { return none }
+  is_kept_aside = kind == aside_kind or kind == timed_aside_kind
+  if kind != kind_of(is_timed, is_done, is_kept_aside) { return none }
   if check != check_of(fixed_word(size, is_timed), detail, at) { return none }
   if is_timed and bytes.size < 2 * cell_size { return none }
 
   timer = if is_timed { decode_time(bytes[cell_size..], at) } else { Timer.absent }
-  :task(Task(at, PayloadSize(Int(size)), detail, attempts: bytes[1], is_done, timer))
+  :task(Task(at, PayloadSize(Int(size)), detail, attempts: bytes[1], is_done, timer, is_kept_aside))
 }
 
 fn with_check(word: u64, detail: u32, at: Position) -> [u8; cell_size] {

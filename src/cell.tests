@@ -18,6 +18,9 @@ test "the layout stays as it is" {
   timed = encode_head(Task(4096, 5, 77, timer: :until(Moment.from_seconds(1))))
   expect codec.hex(timed[..12]) == "33000500000000004d000000"
   expect codec.hex(timed[16..28]) == "40420f000000000054494d45"
+
+  expect encode_head(Task(4096, 5, 77, is_kept_aside: true))[0] == 0x56
+  expect encode_head(Task(4096, 5, 77, timer: some_time, is_kept_aside: true))[0] == 0x35
 }
 
 fn timed_task(timer: Timer) -> Task { Task(4096, 5, 77, timer: timer) }
@@ -46,12 +49,13 @@ test "a task whose time is cut off is refused" {
 }
 
 test "a flipped bit is noticed, anywhere but in the count of attempts" {
-  var bytes = encode(:task(Task(4096, 5, 77)), 4096)
+  is_kept_aside = each(false, true)
+  var bytes = encode(:task(Task(4096, 5, 77, is_kept_aside: is_kept_aside)), 4096)
   bit = each(0..128)
   bytes[bit / 8] ^= u8(1) << (bit % 8)
   found = decode(bytes, 4096)
   if bit / 8 == 1 {
-    expect found == :task(Task(4096, 5, 77, attempts: bytes[1]))
+    expect found == :task(Task(4096, 5, 77, attempts: bytes[1], is_kept_aside: is_kept_aside))
   } else {
     expect found is none
   }
@@ -64,7 +68,12 @@ test "a cell is refused at another position, and so are zeros" {
 
 test "a change that's written only in part leaves the old task or the new one" (was: Task) {
   var now = copy was
-  if was.attempts < 255 and each(false, true) { now.count_attempt() } else { now.finish() }
+  match each(0..3) {
+    0 if was.attempts < 255 => now.count_attempt()
+    1 if not was.is_done => now.keep_aside()
+    else => now.finish()
+  }
+
   (old_bytes, new_bytes) = (encode_head(was), encode_head(now))
   for written in 0..=new_bytes.size {
     found = decode(concat([new_bytes[..written], old_bytes[written..]]), was.position)

@@ -364,9 +364,10 @@ fn failed_tasks(survey: Survey) -> List<Task> {
 
 // A task that was delayed keeps its count, and one that was set aside gets a new set of attempts.
 spec fn is_retry(turn: Turn, found: Task, saved: Task) -> Bool {
-  was_set_aside = found.attempts >= turn.header.max_attempts or found.timer == :damaged
+  was_set_aside = not found.has_attempts_left(turn.header.max_attempts) or found.timer == :damaged
   store.may_replace(found, saved)
     and saved.is_done == found.is_done
+    and not saved.is_kept_aside
     and saved.attempts == (if was_set_aside { 0 } else { found.attempts })
     and saved.is_due(schedule.at_once)
 }

@@ -28,7 +28,8 @@ pub type Task {
   pub readonly attempts: u8,
   pub readonly is_done: Bool,
   pub readonly timer: Timer,
-}
+  pub readonly is_kept_aside: Bool,  // whatever the limit on attempts, until it's retried
+} where not (is_done and is_kept_aside)
   // A task that's done stays done.
   claim every method {
     if old @is_done { @is_done }
@@ -51,16 +52,24 @@ pub fn Task.new(
   attempts: u8 = 0,
   is_done: Bool = false,
   timer: Timer = :absent,
+  is_kept_aside: Bool = false,
 ) -> Task {
-  Task { position, size, checksum, attempts, is_done, timer }
+  Task { position, size, checksum, attempts, is_done, timer, is_kept_aside }
 }
 
-// Being set aside isn't stored. It follows from the count, so the write that counts the last
-// attempt is all that it takes, even if that attempt kills the worker. Nor is being delayed, so
-// nothing has to be written for a task to become due.
+// A task that's kept aside has none, even if the limit has been raised past its count.
+pub fn Task.has_attempts_left(self, max_attempts: MaxAttempts) -> Bool {
+  claim result == (@attempts < max_attempts and not @is_kept_aside)
+
+  @attempts < max_attempts and not @is_kept_aside
+}
+
+// Being set aside follows from the count, so the write that counts the last attempt is all that it
+// takes, even if that attempt kills the worker. Being delayed isn't stored either, so nothing has
+// to be written for a task to become due.
 pub fn Task.status(self, max_attempts: MaxAttempts, now: Moment, is_leased: Bool) -> Status {
   spec is_free = not @is_done and not is_leased
-  spec has_attempts = @attempts < max_attempts
+  spec has_attempts = @has_attempts_left(max_attempts)
 
   claim (result == :done) == @is_done
   claim (result == :waiting) == (is_free and has_attempts and @is_due(now))
@@ -69,7 +78,7 @@ pub fn Task.status(self, max_attempts: MaxAttempts, now: Moment, is_leased: Bool
 
   if @is_done { return :done }
   if is_leased { return :running }
-  if @attempts >= max_attempts { return :set_aside }
+  if not @has_attempts_left(max_attempts) { return :set_aside }
   match @timer {
     :until(time) if time > now => :delayed
     :until(_) | :absent => :waiting
@@ -83,7 +92,7 @@ pub spec fn Task.is_due(self, now: Moment) -> Bool {
 
 // Whether the task can be handed out, once no worker holds it.
 pub fn Task.may_run(self, max_attempts: MaxAttempts, now: Moment) -> Bool {
-  claim result == (not @is_done and @attempts < max_attempts and @is_due(now))
+  claim result == (not @is_done and @has_attempts_left(max_attempts) and @is_due(now))
 
   @status(max_attempts, now, is_leased: false) == :waiting
 }
@@ -114,16 +123,22 @@ pub fn Task.delay_until(edit self, time: Moment) {
 pub fn Task.finish(edit self) {
   claim @is_done
 
+  @is_kept_aside = false
   @is_done = true
 }
 
 // A task that was delayed keeps its count, and one that was set aside gets a new set of attempts.
 pub fn Task.retry(edit self, max_attempts: MaxAttempts) {
-  claim @is_done == old @is_done and @attempts < max_attempts and @is_due(schedule.at_once)
+  claim @is_done == old @is_done and @has_attempts_left(max_attempts) and @is_due(schedule.at_once)
   claim @attempts
-    == if old @attempts >= max_attempts or old @timer == :damaged { 0 } else { old @attempts }
+    == if not (old self).has_attempts_left(max_attempts) or old @timer == :damaged {
+      0
+    } else {
+      old @attempts
+    }
 
-  if @attempts >= max_attempts or @timer == :damaged { @attempts = 0 }
+  if not @has_attempts_left(max_attempts) or @timer == :damaged { @attempts = 0 }
+  @is_kept_aside = false
   if @timer != :absent { @timer = :until(schedule.at_once) }
 }
 
@@ -131,4 +146,11 @@ pub fn Task.set_aside(edit self, max_attempts: MaxAttempts) {
   claim @attempts >= max_attempts and @is_done == old @is_done
 
   @attempts = max_attempts
+}
+
+pub fn Task.keep_aside(edit self) {
+  require not @is_done
+  claim self == Task { ..old self, is_kept_aside: true }
+
+  @is_kept_aside = true
 }

@@ -24,3 +24,19 @@ test "a task is delayed until its time, and no longer" {
   expect task.status(3, now - 1us, is_leased: false) == :delayed
   expect task.status(3, now, is_leased: false) == :waiting
 }
+
+test "a task that's kept aside stays so under any limit, until a retry clears its count" {
+  limit: MaxAttempts = each(1, 3, 4, 255)
+  var task = Task(4096, 5, 0, attempts: 3)
+  task.keep_aside()
+  expect task.status(limit, now, is_leased: false) == :set_aside and task.attempts == 3
+
+  task.retry(limit)
+  expect task == Task(4096, 5, 0)
+}
+
+test "a task that's kept aside can be marked as done" {
+  var task = Task(4096, 5, 0, attempts: 3, is_kept_aside: true)
+  task.finish()
+  expect task.status(10, now, is_leased: false) == :done
+}
