@@ -108,11 +108,9 @@ pub fn Queue.take_next(edit self) -> Handout? {
 // Whether a task was delayed when `take_next` last returned none.
 pub fn Queue.has_delayed(self) -> Bool { @cursor.has_delayed() }
 
-// If the task has to wait after its latest attempt, and has a time, that counts from `now`.
+// If the queue has a retry delay, and the task has a time, its wait counts from `now`.
 spec fn waits_from(now: Moment, turn: Turn, task: Task) -> Bool {
-  if turn.header.retry_delay is some(delay)
-      and task.attempts < turn.header.max_attempts
-      and task.timer is :until(time) {
+  if turn.header.retry_delay is some(delay) and task.timer is :until(time) {
     time == now + schedule.wait_after(task.attempts, delay)
   }
 }
@@ -149,6 +147,7 @@ fn hand_out(turn: Turn, waiting: Task) -> Handout? {
   task.count_attempt()
 
   // The wait is saved along with the count, in case this worker never gets to record a failure.
+  // That goes for a last attempt too, since the limit may be raised while it runs.
   if next_attempt_at(turn, task, Clock.now()) is some(time) { task.delay_until(time) }
   turn.save(task)
   turn.commit()
@@ -164,10 +163,9 @@ fn hand_out(turn: Turn, waiting: Task) -> Handout? {
   Handout { id: task.position, attempt: task.attempts, payload }
 }
 
-// When the task may run again if its latest attempt fails at `now`. Returns none if there's no
-// wait, because the queue has no retry delay or that was the last attempt.
+// When the task's wait ends if its latest attempt fails at `now`. Returns none if the queue has no
+// retry delay.
 fn next_attempt_at(turn: Turn, task: Task, now: Moment) -> Moment? {
-  if task.attempts >= turn.header.max_attempts { return none }
   now + schedule.wait_after(task.attempts, try turn.header.retry_delay)
 }
 
@@ -256,7 +254,8 @@ pub fn Queue.give_up(edit self, id: Position) -> Status {
   @store.with_turn((edit turn) => {
     @cursor.release(turn, id)
     var task = unfinished_task(turn, id) else return :done
-    if next_attempt_at(turn, task, turn.now) is some(time) {
+    if task.has_attempts_left(turn.header.max_attempts)
+        and next_attempt_at(turn, task, turn.now) is some(time) {
       // This only happens if the clock has been set back since the handout.
       if task.timer is :until(saved) and time < saved { turn.announce_retry() }
       task.delay_until(time)
@@ -269,7 +268,7 @@ pub fn Queue.give_up(edit self, id: Position) -> Status {
 }
 
 spec fn has_to_wait(turn: Turn, task: Task) -> Bool {
-  turn.header.retry_delay is not none and task.attempts < turn.header.max_attempts
+  turn.header.retry_delay is not none and task.has_attempts_left(turn.header.max_attempts)
 }
 
 spec fn is_postponed(turn: Turn, found: Task, saved: Task) -> Bool {

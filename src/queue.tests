@@ -273,3 +273,12 @@ test "retrying all leaves the tasks that are running, done or yet to be tried" {
   _ = tasks.sleep(60s)
   expect worker.next() == "aside 2"
 }
+
+test "a last attempt saves its wait too" with Clock = FakeClock { frozen: true } {
+  store.create("q", 1, retry_delay: 60)
+  var worker = open("q")
+  _ = worker.add(["a"])
+  expect worker.next() == "a 1"
+  expect worker.survey().unfinished[0].task.timer == :until(Clock.now() + 60s)
+  expect worker.give_up(4096) == :set_aside
+}
