@@ -32,8 +32,8 @@ pub data Header {
   // finish.
   end: End = first_position,
 
-  // Changes when a task is retried, or its time is made earlier, to tell running workers to look
-  // back.
+  // Changes when a task is retried, its time is made earlier or the limit is raised, to tell
+  // running workers to look back.
   retries: u32 = 0,
 }
 

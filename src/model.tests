@@ -34,6 +34,13 @@ table Settings | max_attempts: MaxAttempts | retry_delay: RetryDelay? {
   slow         | 3                         | 86_340
 }
 
+table Limit | attempts: MaxAttempts {
+  one       | 1
+  two       | 2
+  three     | 3
+  highest   | 255
+}
+
 // A u8 picks one of the tasks so far.
 type Step =
   | add(Length)
@@ -43,6 +50,7 @@ type Step =
   | give_up(Worker)
   | retry(u8)
   | retry_all
+  | set_limit(Limit)
   | wait(Span)
   | set_clock_back(Span)
   | kill(Worker)
@@ -57,13 +65,14 @@ data Plain {
   due_ms: Int = 0,
   attempts: Int = 0,
   holder: Worker? = none,
+  is_set_aside: Bool = false,
   is_done: Bool = false,
 }
 
-fn Plain.status(self, settings: Settings) -> Status {
+fn Plain.status(self) -> Status {
   if @is_done { return :done }
   if @holder is not none { return :running }
-  if @attempts == settings.max_attempts { return :set_aside }
+  if @is_set_aside { return :set_aside }
   if Clock.ms < @due_ms { :delayed } else { :waiting }
 }
 
@@ -72,13 +81,23 @@ fn Plain.start_waiting(edit self, settings: Settings) {
   @due_ms = Clock.ms + 1000 * min(seconds * 2.pow(@attempts - 1), 86_400)
 }
 
-fn Plain.retry(edit self, settings: Settings) {
-  if @status(settings) == :set_aside { @attempts = 0 }
-  @due_ms = 0
+fn Plain.apply_limit(edit self, limit: MaxAttempts) {
+  if @holder is none and @attempts >= limit { @is_set_aside = true }
+}
+
+fn Plain.end_attempt(edit self, limit: MaxAttempts) {
+  @holder = none
+  @apply_limit(limit)
+}
+
+fn Plain.retry(edit self) {
+  if @is_set_aside { @attempts = 0 }
+  (@is_set_aside, @due_ms) = (false, 0)
 }
 
 type World {
   settings: Settings,
+  limit: MaxAttempts,
   workers: List<Queue>,
   tasks: List<Plain> = [],
   torn: List<Size> = [],    // the zeroed sectors of the blocks whose punch a power cut tore
@@ -87,7 +106,7 @@ type World {
 
 fn World.new(settings: Settings) -> World {
   store.create("q", settings.max_attempts, settings.retry_delay)
-  World { settings, workers: [queue.open("q"), queue.open("q")] }
+  World { settings, limit: settings.max_attempts, workers: [queue.open("q"), queue.open("q")] }
 }
 
 fn World.add(edit self, length: Length, delay: schedule.Delay) {
@@ -107,10 +126,9 @@ fn World.apply(edit self, step: Step) {
     :add_later(length, span) => @add(length, span.seconds)
     :next(worker) => {
       handout = @workers[worker].take_next()
-      oldest = @tasks.find_where(task => task.status(@settings) == :waiting) else {
+      oldest = @tasks.find_where(task => task.status() == :waiting) else {
         expect handout is none
-        expect @workers[worker].has_delayed()
-          == @tasks.any(task => task.status(@settings) == :delayed)
+        expect @workers[worker].has_delayed() == @tasks.any(task => task.status() == :delayed)
         return
       }
 
@@ -132,15 +150,15 @@ fn World.apply(edit self, step: Step) {
       (task.is_done, task.holder) = (true, none)
     }
     :give_up(worker) => if @tasks.find_last_where(task => task.holder == worker) is some(newest) {
-      @tasks[newest].holder = none
+      @tasks[newest].end_attempt(@limit)
       @tasks[newest].start_waiting(@settings)
-      expect @workers[worker].give_up(@tasks[newest].id) == @tasks[newest].status(@settings)
+      expect @workers[worker].give_up(@tasks[newest].id) == @tasks[newest].status()
     }
     :retry(pick) => if not @tasks.is_empty() {
       edit task = @tasks[Int(pick) % @tasks.size]
-      if task.status(@settings) is :set_aside | :delayed {
+      if task.status() is :set_aside | :delayed {
         @workers[0].retry(task.id)
-        task.retry(@settings)
+        task.retry()
       } else {
         expect @workers[0].retry(task.id) fails queue.Refusal(_)
       }
@@ -148,14 +166,18 @@ fn World.apply(edit self, step: Step) {
     :retry_all => {
       var ids = List<Size>()
       for edit task in @tasks {
-        if task.status(@settings) == :set_aside
-            or (task.status(@settings) == :delayed and task.attempts > 0) {
-          task.retry(@settings)
+        if task.status() == :set_aside or (task.status() == :delayed and task.attempts > 0) {
+          task.retry()
           ids.push(task.id)
         }
       }
 
       expect @workers[0].retry_all().ids.map(id => Size(id)) == ids
+    }
+    :set_limit(limit) => {
+      @workers[0].set_limit(limit.attempts)
+      @limit = limit.attempts
+      for edit task in @tasks { task.apply_limit(@limit) }
     }
     :wait(span) => Clock.ms += 1000 * span.seconds
     :set_clock_back(span) => Clock.ms -= 1000 * span.seconds
@@ -193,19 +215,21 @@ fn World.restart(edit self, worker: Worker) {
   @workers[worker] = queue.open("q")
   @workers[worker].sweep()
   for edit task in @tasks {
-    if task.holder == worker { task.holder = none }
+    if task.holder == worker { task.end_attempt(@limit) }
   }
 }
 
 fn World.compare(self) {
   unfinished = @tasks.filter(task => not task.is_done)
+  expect @workers[1].limit() == @limit
   survey = @workers[1].survey()
   expect survey.damage.map(at => Size(at)) == @torn
   expect survey.unfinished.map(entry => (Int(entry.task.position), entry.status))
-    == unfinished.map(task => (Int(task.id), task.status(@settings)))
+    == unfinished.map(task => (Int(task.id), task.status()))
   for index, task in unfinished {
+    expect Int(survey.unfinished[index].task.attempts) == task.attempts
     expect @workers[1].payload(task.id) == task.payload
-    if task.status(@settings) == :delayed {
+    if task.status() == :delayed {
       expect survey.unfinished[index].task.timer == :until(Moment.from_ms(task.due_ms))
     }
   }
@@ -261,7 +285,7 @@ test "two busy workers get their tasks in the plain list's order" (moves: [Move;
       :fail_first => :give_up(0)
       :fail_second => :give_up(1)
       :retry_oldest =>
-        :retry(u8(world.tasks.find_where(task => task.status(world.settings) == :set_aside) else 0))
+        :retry(u8(world.tasks.find_where(task => task.status() == :set_aside) else 0))
     })
   }
 
@@ -281,6 +305,27 @@ test "two busy workers wait as long as the plain list does" (moves: [TimedMove; 
       :wait(span) => :wait(span)
       :rare(step) => step
     })
+  }
+
+  world.compare()
+}
+
+// And for a limit that changes while tasks are on their last attempts.
+type LimitMove = next(Worker) | give_up(Worker) | kill(Worker) | set_limit(Limit) | rare(Step)
+
+test "two busy workers follow the limit as the plain list does" (moves: [LimitMove; 30]) {
+  var world = World(each(Settings.at_once, :quick))
+  for _ in 0..3 { world.apply(:add(:empty)) }
+  for move in moves {
+    world.apply(match move {
+      :next(worker) => :next(worker)
+      :give_up(worker) => :give_up(worker)
+      :kill(worker) => :kill(worker)
+      :set_limit(limit) => :set_limit(limit)
+      :rare(step) => step
+    })
+
+    world.apply(:wait(:minute))
   }
 
   world.compare()

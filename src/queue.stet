@@ -8,7 +8,7 @@ import ./reclaim
 import ./schedule { Start }
 import ./sector
 import ./store { Store, Turn }
-import ./task { Position, Status, Task }
+import ./task { MaxAttempts, Position, Status, Task }
 
 pub type Queue { store: Store, cursor: Cursor }
 
@@ -386,6 +386,39 @@ fn make_waiting(edit turn: Turn, chosen: [Task]) {
   }
 
   turn.commit()
+}
+
+pub fn Queue.limit(self) -> MaxAttempts {
+  @store.with_turn((edit turn) => turn.header.max_attempts)
+}
+
+// Changes the limit on attempts for every task but those that are set aside, which stay so.
+pub fn Queue.set_limit(self, limit: MaxAttempts) {
+  @store.with_turn((edit turn) => {
+    if limit > turn.header.max_attempts { @keep_aside(turn) }
+    turn.set_limit(limit)
+  })
+}
+
+// Marks the tasks that only their counts keep aside. That changes no task's status under the
+// present limit, so it's safe to stop at any point.
+fn Queue.keep_aside(self, turn: Turn) {
+  // Whoever set the present limit may have been killed before its sync.
+  turn.commit()
+
+  var at: Size = first_position
+  while turn.next_block(at) is some(block) {
+    for found in block.tasks {
+      // A mark that's there already may not be durable, so it's written again.
+      if found.attempts >= turn.header.max_attempts and @status_of(turn, found) == :set_aside {
+        var task = copy found
+        task.keep_aside()
+        turn.save(task)
+      }
+    }
+
+    at = block.next_start()
+  }
 }
 
 pub fn Queue.payload(self, id: Position) -> List<u8> {

@@ -282,3 +282,62 @@ test "a last attempt saves its wait too" with Clock = FakeClock { frozen: true }
   expect worker.survey().unfinished[0].task.timer == :until(Clock.now() + 60s)
   expect worker.give_up(4096) == :set_aside
 }
+
+test "a higher limit gives a waiting task more attempts, but one that's set aside stays so" {
+  var worker = queue_of(["a", "b".repeat(9000), "c"])
+  ids = worker.survey().unfinished.map(entry => entry.task.position)
+  for _ in 0..8 {
+    _ = worker.give_up((worker.take_next() else panic("a task is waiting")).id)
+  }
+
+  open("q").set_limit(10)
+  expect worker.statuses() == [:set_aside, :set_aside, :waiting]
+  for attempt in 3..=10 {
+    expect worker.next() == "c {attempt}"
+    expect worker.give_up(ids[2]) == if attempt < 10 { :waiting } else { :set_aside }
+  }
+
+  open("q").set_limit(255)
+  expect worker.next() == "empty"
+  open("q").retry(ids[0])
+  expect [worker.next(), worker.next()] == ["a 1", "empty"]
+}
+
+test "a lower limit sets a delayed task aside at once, and raising it again doesn't undo that" {
+  (first, second) = holder_and_bystander()
+  var holder = first, bystander = second
+  expect holder.give_up(4096) == :delayed
+  open("q").set_limit(1)
+  expect bystander.next() == "empty" and not bystander.has_delayed()
+
+  open("q").set_limit(3)
+  _ = tasks.sleep(1h)
+  expect bystander.next() == "empty" and bystander.statuses() == [:set_aside]
+}
+
+test "a lower limit doesn't interrupt a running task" {
+  var worker = queue_of(["a", "b"])
+  expect worker.next() == "a 1" and worker.give_up(4096) == :waiting
+  expect [worker.next(), worker.next()] == ["a 2", "b 1"]
+  open("q").set_limit(1)
+  expect worker.statuses() == [:running, :running]
+
+  worker.finish(4128)
+  expect worker.give_up(4096) == :set_aside and worker.statuses() == [:set_aside]
+}
+
+test "if the limit is raised during a last attempt, another worker takes the task after its wait" {
+  store.create("q", 1, retry_delay: 60)
+  var holder = open("q"), bystander = open("q")
+  _ = holder.add(["a"])
+  expect [holder.next(), bystander.next()] == ["a 1", "empty"]
+  open("q").set_limit(2)
+
+  is_killed = each(false, true)
+  if not is_killed { expect holder.give_up(4096) == :delayed }
+  _ = take holder
+  _ = tasks.sleep(59s)
+  expect bystander.next() == "empty" and bystander.has_delayed()
+  _ = tasks.sleep(1s)
+  expect bystander.next() == "a 2"
+}

@@ -147,6 +147,13 @@ pub fn Turn.announce_retry(edit self) {
   @change_header(Header { ..@header, retries: @header.retries +% 1 })
 }
 
+// Changes the limit on attempts, once this turn's writes are durable. If it's raised, the same
+// write tells running workers to look back, since they forget a task that's on its last attempt.
+pub fn Turn.set_limit(edit self, limit: MaxAttempts) {
+  retries = if limit > @header.max_attempts { @header.retries +% 1 } else { @header.retries }
+  @change_header(Header { ..@header, max_attempts: limit, retries })
+}
+
 // Adds all of the tasks or none, and returns their positions once they're durable.
 pub fn Turn.append(edit self, payloads: [[u8]], start: Start) -> List<Position> {
   // Each task lies between the old end and the new one, which has been committed.
