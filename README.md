@@ -43,6 +43,7 @@ disk-bytes 12288
 | `list`, `show ID`, `status` | Print each unfinished task's id, status, attempts and size; one task; or the totals |
 | `retry ID`, `done ID` | Make a task that's delayed or set aside waiting now, or mark any task as done |
 | `retry --all` | Retries each task that's set aside, or delayed after an attempt, and prints the ids, oldest first, once that's on disk. If it's killed, some may have been retried |
+| `limit`, `limit N` | Print the limit on attempts, or set it to N, from 1 to 255 (below) |
 
 It exits with 1 after a failure, and 2 for a wrong command line. Any number of producers and workers
 can use a queue at once. A worker that's killed after doing a task but before marking it gets it
@@ -94,6 +95,23 @@ waits start over.
 Earlier builds refuse a queue that has a retry delay, and take a task that was added for later for
 damage. So replace them all before you use these options.
 
+## Changing the limit
+`limit N` prints nothing, and exits with 0 once the new limit is on disk. If it's killed, the queue
+has the old limit or the new one. Running workers and sessions follow it with no restart.
+
+It applies to later tasks, and to those that are waiting, delayed or running, which keep their counts.
+- If it's lowered, a waiting or delayed task that has had N attempts or more is set aside at once. A
+  running one goes on, and is only set aside if it fails.
+- **Raising it brings back no task that's set aside,** even one that a lower limit set aside. Such a
+  task keeps its count until `retry` gives it a new set of attempts.
+```console
+$ shrinkq later.q limit 10
+$ shrinkq later.q limit
+10
+```
+Earlier builds don't follow a change in full, and take a task that stayed aside under a higher limit
+for damage. So replace them all before you change a limit.
+
 ## If the file is damaged
 Only a whole 4 KiB block of zeros counts as given back, whether or not it takes up disk space. Any
 other zeroed sector between the header's block and the confirmed end is damage, even in a last block
@@ -114,8 +132,9 @@ may have been meant for much later.
 
 This has limits. If a power cut tears a punch inside a block, the zeros are reported as damage though
 nothing was lost, and that space is kept. A whole block that's lost to zeros goes unnoticed, so the
-tasks that started in it count as done. So does a task whose mark has all eight bits flipped. A
-changed count of attempts goes unnoticed too.
+tasks that started in it count as done. So does a task whose mark has all eight bits flipped, or a
+certain six if it stayed aside under a higher limit. A changed count of attempts goes unnoticed too, as
+do two flipped bits that add or remove the mark for staying aside.
 
 ## How it works
 - The first block has a header, which says where the confirmed tasks end (src/header.stet).
@@ -129,6 +148,8 @@ changed count of attempts goes unnoticed too.
   (src/cursor.stet).
 - A worker holds a task by a lock on its bytes, which the kernel drops if the worker dies. A task with
   no attempts left and no lock is set aside.
+- Before the limit is raised, each such task gets a mark in its cell that keeps it aside. Once those
+  are synced, one write of the header changes the limit.
 - `fallocate` and `SEEK_DATA` are called from src/holes.c, which runs inside the program.
 - A program's input is a file in memory (src/input.c), so it's whole even if the worker is killed.
 - src/output.c asks the kernel whether a worker's outputs still have readers.

@@ -89,6 +89,8 @@ type Command =
   | session  // answer take, done ID and fail ID on standard input
   | done(id: Position)  // mark a task as done
   | retry(id: Position?, Retry)  // offer a task that's delayed or set aside now
+  // print the limit on attempts, or set it to N, from 1 to 255. A task that's set aside stays so
+  | limit(n: MaxAttempts?)
   | status  // count the unfinished tasks, and the bytes that the file takes up
   // print each unfinished task's id, status, attempts and size, and its time if it's delayed
   | list
@@ -155,6 +157,8 @@ fn run(path: Path, command: Command) {
     }
     :retry(some(id), _) => queue.open(path).retry(id)
     :retry(none, _) => retry_all(queue.open(path))
+    :limit(some(limit)) => queue.open(path).set_limit(limit)
+    :limit(none) => io.write_stdout("{queue.open(path).limit()}\n")
     :status => print_status(queue.open(path).survey(), file_details.metadata_of(io.open(path)))
     :list => print_list(queue.open(path).survey())
     :show(id) => io.write_stdout(queue.open(path).payload(id))

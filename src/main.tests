@@ -653,3 +653,76 @@ test "retry --all and another command at once act as if one ran after the other"
     )
   })
 }
+
+test "the limit is raised, lowered and printed" {
+  scenarios.run(main, autostart: false, () => {
+    expect run_command("q create --max-attempts 2") == prints("")
+    expect run_command("q add apple cherry") == prints("4096\n4128\n")
+    expect run_command("q limit 4") == prints("")
+    expect session_with(["take", "fail 4096", "take", "fail 4096", "take", "fail 4096"]) == [
+      "task 4096 1 5", "apple", "waiting", "task 4096 2 5", "apple", "waiting", "task 4096 3 5",
+      "apple", "waiting",
+    ]
+    expect run_command("q limit 3") == prints("")
+    expect run_command("q list") == prints("4096 aside 3 5\n4128 waiting 0 6\n")
+    expect run_command("q limit") == prints("3\n")
+  })
+}
+
+test "the limit can be anything from 1 to 255, even what it is already" {
+  with_queue(() => {
+    limit = each(1, 3, 255)
+    expect run_command("q limit {limit}") == prints("")
+    before = read_file_bytes("q")
+    expect run_command("q limit") == prints("{limit}\n") and read_file_bytes("q") == before
+  })
+}
+
+test "a wrong limit changes nothing" {
+  with_queue(() => {
+    before = read_file_bytes("q")
+    outcome = run_command("q limit {each("0", "256", "-1", "1.5", "ten", "4 5", "4 4")}")
+    expect outcome.exit_code == 2 and outcome.stdout == "" and read_file_bytes("q") == before
+  })
+}
+
+test "the limit can be raised in a queue from an earlier build" {
+  with_queue(() => {
+    write_file("q", sample)
+    expect run_command("q limit 10") == prints("") and run_command("q limit") == prints("10\n")
+    expect run_command("q list") == prints("8768 aside 2 6\n8800 waiting 0 800\n9632 waiting 0 0\n")
+    expect run_command("q show 8768") == prints("poison")
+    expect run_command("q retry --all") == prints("8768\n")
+    expect session_with(["take"]) == ["task 8768 1 6", "poison"]
+  })
+}
+
+test "a running worker follows a limit that changes during an attempt" {
+  with_queue(() => {
+    Exec.register("job", Script { steps: [:sleep(10s)], code: 7 })
+    _ = run_command("q add one")
+    process = start_command("q work --until-empty job")
+    (seconds, limit, last) = each((25s, 5, 5), (15s, 1, 2))
+    _ = tasks.sleep(seconds)
+    expect run_command("q limit {limit}") == prints("")
+
+    expect process.wait_for_exit(1m) == 0
+    expect process.stderr().lines().last()
+      == "shrinkq: task 4096 exited with 7 on attempt {last}, so it's set aside"
+    expect run_command("q list") == prints("4096 aside {last} 3\n")
+  })
+}
+
+test "the limit can be raised in a damaged queue, and a damaged payload stays set aside" {
+  with_queue(() => {
+    _ = run_command("q add {"a".repeat(496)} two")
+    zero_sector(4096)
+    flip_byte(4625)
+    expect session_with(["take"]) == ["empty"]
+    expect run_command("q limit 10") == prints("")
+    expect run_command("q list") == CommandResult {
+      ..refuses("q: tasks may have been lost in the damaged sectors at [4096]"),
+      stdout: "4608 aside 3 3\n",
+    }
+  })
+}
