@@ -726,3 +726,16 @@ test "the limit can be raised in a damaged queue, and a damaged payload stays se
     }
   })
 }
+
+test "limit and another command at once act as if one ran after the other" {
+  set_time_limit(120s)
+  scenarios.run(main, autostart: false, () => {
+    _ = run_command("q create --max-attempts 1")
+    _ = run_command("q add one two")
+    _ = session_with(["take", "take"])
+    check_concurrent(
+      "q limit 5",
+      each("q limit 2", "q limit", "q add three", "q retry --all", "q done 4096", "q list"),
+    )
+  })
+}
