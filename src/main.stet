@@ -36,11 +36,10 @@ claim before Turn.write_tasks(turn, _, _) inside Store.with_turn {
   last store.read_header returned found and turn.header.end == found.end
 }
 
-// That end never moves back, and the queue's settings stay as they are.
+// That end never moves back, and the retry delay stays as it is. The rule on the limit is in `run`.
 claim before Turn.commit(turn) inside Store.with_turn {
   last store.read_header returned found
     and turn.header.end >= found.end
-    and turn.header.max_attempts == found.max_attempts
     and turn.header.retry_delay == found.retry_delay
 }
 
@@ -139,6 +138,13 @@ fn run(path: Path, command: Command) {
   // `done` and `retry` only succeed once the queue has confirmed that of the task that was named.
   claim if succeeds and command is :done(id) { Queue.finish(id: id) returned _ }
   claim if succeeds and command is :retry(some(id), _) { Queue.retry(id: id) returned _ }
+
+  // `limit N` only succeeds once the queue has confirmed N, and nothing else changes the limit.
+  claim if succeeds and command is :limit(some(limit)) { Queue.set_limit(limit: limit) returned _ }
+  claim before Turn.commit(turn) {
+    (last store.read_header returned found and turn.header.max_attempts == found.max_attempts)
+      or (command is :limit(some(limit)) and turn.header.max_attempts == limit)
+  }
 
   match command {
     :create(options) => store.create(path, options.max_attempts, options.retry_delay)

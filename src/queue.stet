@@ -2,6 +2,7 @@
 // the Queue, which ends its leases.
 import io
 import tasks
+import ./block { Block }
 import ./cursor { Cursor }
 import ./header { block_size, first_position }
 import ./reclaim
@@ -71,6 +72,7 @@ pub fn Queue.take_next(edit self) -> Handout? {
     any Cursor.lease_next(_, turn) returned some(found) {
       found.position == handout.id
         and not found.is_done
+        and not found.is_kept_aside
         and found.is_due(turn.now)
         and handout.attempt == found.attempts + 1
         and handout.attempt <= turn.header.max_attempts
@@ -389,36 +391,112 @@ fn make_waiting(edit turn: Turn, chosen: [Task]) {
 }
 
 pub fn Queue.limit(self) -> MaxAttempts {
+  claim if succeeds {
+    last store.read_header returned found and result == found.max_attempts
+  }
+
+  claim never uses files except [files.read, io.File.lock, io.File.unlock]
+
   @store.with_turn((edit turn) => turn.header.max_attempts)
 }
 
 // Changes the limit on attempts for every task but those that are set aside, which stay so.
 pub fn Queue.set_limit(self, limit: MaxAttempts) {
+  // The new limit has been written, and is on the disk.
+  claim if succeeds {
+    last Turn.commit(turn) returned _ and turn.header.max_attempts == limit
+  }
+
+  claim after io.File.write_at(_, _, _) returned _ {
+    if succeeds { io.File.sync returned _ }
+  }
+
+  // It loses no task, and its one change to any is to mark one that was set aside already.
+  claim never uses files except [
+    files.read,
+    io.File.lock,
+    io.File.unlock,
+    Turn.commit,
+    Turn.save,
+    Disk.is_locked,
+    Turn.next_block,
+  ]
+  claim before Turn.commit(turn) {
+    last store.read_header returned found and turn.header.end == found.end
+  }
+
+  claim before Turn.save(turn, task) {
+    last Turn.next_block(_, _) returned some(block)
+      and any found in block.tasks { is_kept(turn, found, task) }
+  }
+
+  // A higher limit is only written once the marks are all there, and on the disk.
+  claim before Turn.commit(turn) {
+    last store.read_header returned found
+      and if turn.header.max_attempts > found.max_attempts {
+        Queue.keep_aside returned _ and after Turn.save(_, _) returned _ { io.File.sync returned _ }
+      }
+  }
+
   @store.with_turn((edit turn) => {
     if limit > turn.header.max_attempts { @keep_aside(turn) }
     turn.set_limit(limit)
   })
 }
 
+spec fn is_kept(turn: Turn, found: Task, saved: Task) -> Bool {
+  found.status(turn.header.max_attempts, turn.now, is_leased: false) == :set_aside
+    and saved == Task(
+      found.position,
+      found.size,
+      found.checksum,
+      found.attempts,
+      timer: found.timer,
+      is_kept_aside: true,
+    )
+}
+
 // Marks the tasks that only their counts keep aside. That changes no task's status under the
 // present limit, so it's safe to stop at any point.
 fn Queue.keep_aside(self, turn: Turn) {
+  // Each task that it finds with no attempts left is marked, unless that's done or running.
+  claim after Turn.next_block returned some(block) {
+    if succeeds {
+      every task in block.tasks { @was_dealt_with(turn, task) }
+    }
+  }
+
   // Whoever set the present limit may have been killed before its sync.
   turn.commit()
 
   var at: Size = first_position
   while turn.next_block(at) is some(block) {
-    for found in block.tasks {
-      // A mark that's there already may not be durable, so it's written again.
-      if found.attempts >= turn.header.max_attempts and @status_of(turn, found) == :set_aside {
-        var task = copy found
-        task.keep_aside()
-        turn.save(task)
-      }
-    }
-
+    @keep_aside_in(turn, block)
     at = block.next_start()
   }
+}
+
+fn Queue.keep_aside_in(self, turn: Turn, block: Block) {
+  claim if succeeds {
+    every task in block.tasks { @was_dealt_with(turn, task) }
+  }
+
+  for found in block.tasks {
+    // A mark that's there already may not be durable, so it's written again.
+    if found.attempts >= turn.header.max_attempts and @status_of(turn, found) == :set_aside {
+      var task = copy found
+      task.keep_aside()
+      turn.save(task)
+    }
+  }
+}
+
+spec fn Queue.was_dealt_with(self, turn: Turn, task: Task) -> Bool {
+  task.is_done
+    or task.attempts < turn.header.max_attempts
+    or @cursor.holds(task.position)
+    or Turn.is_leased_elsewhere(task: task) returned true
+    or any Turn.save(_, saved) returned _ { is_kept(turn, task, saved) }
 }
 
 pub fn Queue.payload(self, id: Position) -> List<u8> {

@@ -54,13 +54,13 @@ pub fn Task.new(
   timer: Timer = :absent,
   is_kept_aside: Bool = false,
 ) -> Task {
+  require not (is_done and is_kept_aside)
+
   Task { position, size, checksum, attempts, is_done, timer, is_kept_aside }
 }
 
 // A task that's kept aside has none, even if the limit has been raised past its count.
 pub fn Task.has_attempts_left(self, max_attempts: MaxAttempts) -> Bool {
-  claim result == (@attempts < max_attempts and not @is_kept_aside)
-
   @attempts < max_attempts and not @is_kept_aside
 }
 
@@ -69,7 +69,7 @@ pub fn Task.has_attempts_left(self, max_attempts: MaxAttempts) -> Bool {
 // to be written for a task to become due.
 pub fn Task.status(self, max_attempts: MaxAttempts, now: Moment, is_leased: Bool) -> Status {
   spec is_free = not @is_done and not is_leased
-  spec has_attempts = @has_attempts_left(max_attempts)
+  spec has_attempts = @attempts < max_attempts and not @is_kept_aside
 
   claim (result == :done) == @is_done
   claim (result == :waiting) == (is_free and has_attempts and @is_due(now))
