@@ -444,7 +444,9 @@ pub fn Queue.set_limit(self, limit: MaxAttempts) {
   })
 }
 
+// A task that was set aside has gained its mark, and one that was done is as it was.
 spec fn is_kept(turn: Turn, found: Task, saved: Task) -> Bool {
+  if found.is_done { return saved == found }
   found.status(turn.header.max_attempts, turn.now, is_leased: false) == :set_aside
     and saved == Task(
       found.position,
@@ -459,7 +461,7 @@ spec fn is_kept(turn: Turn, found: Task, saved: Task) -> Bool {
 // Marks the tasks that only their counts keep aside. That changes no task's status under the
 // present limit, so it's safe to stop at any point.
 fn Queue.keep_aside(self, turn: Turn) {
-  // Each task that it finds with no attempts left is marked, unless that's done or running.
+  // Each task that it finds with no attempts left has its mark written, unless it's running.
   claim after Turn.next_block returned some(block) {
     if succeeds {
       every task in block.tasks { @was_dealt_with(turn, task) }
@@ -482,8 +484,12 @@ fn Queue.keep_aside_in(self, turn: Turn, block: Block) {
   }
 
   for found in block.tasks {
-    // A mark that's there already may not be durable, so it's written again.
-    if found.attempts >= turn.header.max_attempts and @status_of(turn, found) == :set_aside {
+    if found.attempts < turn.header.max_attempts { continue }
+
+    // A mark of either kind that's there already may not be durable, so it's written again.
+    if found.is_done {
+      turn.save(found)
+    } else if @status_of(turn, found) == :set_aside {
       var task = copy found
       task.keep_aside()
       turn.save(task)
@@ -492,8 +498,7 @@ fn Queue.keep_aside_in(self, turn: Turn, block: Block) {
 }
 
 spec fn Queue.was_dealt_with(self, turn: Turn, task: Task) -> Bool {
-  task.is_done
-    or task.attempts < turn.header.max_attempts
+  task.attempts < turn.header.max_attempts
     or @cursor.holds(task.position)
     or Turn.is_leased_elsewhere(task: task) returned true
     or any Turn.save(_, saved) returned _ { is_kept(turn, task, saved) }

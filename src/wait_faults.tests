@@ -177,3 +177,14 @@ test "wherever raising the limit stops, a running worker finds a task that has g
   Clock.ms += 60_000
   expect take_all(edit worker).size == worker.limit() - 1
 }
+
+test "a task that was set aside doesn't come back if its done mark was never synced" {
+  _ = worker_after_an_outage()
+  var operator = queue.open("q")
+  Fs.failing_syncs = 1
+  expect operator.finish(4096) fails
+
+  queue.open("q").set_limit(10)
+  Disk.restart(each(0..6))
+  expect summary() == "10: 4192 failed delayed 1, 4240 later delayed 0"
+}
