@@ -165,18 +165,20 @@ kernel's locks and syncs work, and that nothing else writes the file, not even a
 - **Changing the file.** A queue is only written, cut or punched while its lock is held. It's only cut
   at the confirmed end, which never moves back. Each write goes past that end, or replaces the header,
   or replaces the cell and time of a task that was just read. That task keeps its size and checksum,
-  and stays done if it was done. The limit on attempts and the retry delay never change.
+  and stays done if it was done. The retry delay never changes, and only `limit N` changes the limit
+  on attempts.
 - **Adding.** The new tasks' positions are in order between the old end and the new one, with room for
   each payload. The end only moves once what was written is synced, and ids are only printed once the
   new end is synced too. That the payloads and the right time are in those bytes, and that the right
   ids are printed, is only tested.
-- **Handing out.** The task was just read as unfinished, and an exclusive lock at its position was
-  granted. If it has a time, that's undamaged, and had come by the clock. A count one higher than the
-  one that was read has been written and synced, and it's never over the queue's limit. Taking a task
-  only ever raises counts and changes times, and marks nothing as done.
-- **Waiting.** A wait is the retry delay, doubled for each earlier attempt, up to a day. Unless it's
-  the last attempt, a task's time is set that far ahead in the write that counts the attempt, and
-  again when it fails. That's synced before the failure is confirmed, and leaves the count alone. That
+- **Handing out.** The task was just read as unfinished, with no mark to keep it aside, and an
+  exclusive lock at its position was granted. If it has a time, that's undamaged, and had come by the
+  clock. A count one higher than the one that was read has been written and synced, and it's never over
+  the limit that was just read. Taking a task only ever raises counts and changes times, and marks
+  nothing as done.
+- **Waiting.** A wait is the retry delay, doubled for each earlier attempt, up to a day. A task's
+  time is set that far ahead in the write that counts the attempt, and again when it fails, unless that
+  was its last. That's synced before the failure is confirmed, and leaves the count alone. That
   every task in such a queue has room for a time, and is offered once it's due, is only tested.
 - **Finishing.** Before a task is confirmed as done, its mark has been written and synced, unless its
   whole block read as zeros. That includes "it's done" from `show` or `retry`. Finishing a task changes
@@ -186,6 +188,11 @@ kernel's locks and syncs work, and that nothing else writes the file, not even a
   its count too if it was set aside. That comes after the call that tells running workers, and is
   synced before it's confirmed or its id is printed. That running tasks are left alone, that `--all`
   misses none, and that workers then find them, is only tested.
+- **The limit.** `limit N` only succeeds once a header with N has been written and synced. It cuts and
+  punches nothing, and its only change to a task is to mark one that has no attempts left. Before a
+  higher limit is written, each such task that was found has its mark synced, unless it's running.
+  Reading the limit writes nothing. That every such task is found, that running ones aren't marked,
+  that workers find those that gain attempts, and what `limit` prints, is only tested.
 - **Punching.** Every byte that's punched is in a whole, undamaged block in which each task that was
   found is done, including one that runs in from an earlier block. Their marks are written again and
   synced first. Each such block that's looked at is punched, unless a call fails. A block's tasks are
@@ -214,11 +221,12 @@ Besides what's named above: the order of tasks, that a task stays with one worke
 ends, that a valid request is accepted, reading and printing times, when `--drain` exits, logging
 damage, stopping at a signal, recovery after a kill or a power cut, and the C code.
 
-The tests compare two workers with a plain list while the clock moves both ways, and cut the power or
-fail the disk at each change on a simulated disk. The scripts in test/ run the built program on real
-files. They kill workers at random, crash their programs, put a fault in each system call of
-src/holes.c, close their pipes and sockets, skip a terabyte of holes, and work behind 100,000 delayed
-tasks. src/sample.q is a queue from an earlier build, which has to stay readable.
+The tests compare two workers with a plain list while the clock and the limit move both ways, and cut
+the power or fail the disk at each change on a simulated disk. The scripts in test/ run the built
+program on real files. They kill workers at random, crash their programs, put a fault in each system
+call of src/holes.c, close their pipes and sockets, skip a terabyte of holes, work behind 100,000
+delayed tasks, and kill `limit` on as many. src/sample.q is a queue from an earlier build, which has to
+stay readable.
 
 ## What's checked at run time
 The checksums of the header, of each cell, time and payload, and that src/holes.c has opened the
