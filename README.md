@@ -159,67 +159,70 @@ sector whole or not at all. The file's length only grows, by a little over what'
 can take about 16 TiB in its lifetime on ext4. Adding or running a task takes memory of twice its size.
 
 ## What's proved
-The proofs are about the calls that one process makes, given what it reads. They take it that the
+The proofs are about what one process does, given what it reads from the file. They assume that the
 kernel's locks and syncs work, and that nothing else writes the file, not even a task's program.
+Below, "on disk" means written and synced. Every rule also relies on parts that are only tested,
+which the next section lists.
 
-- **Changing the file.** A queue is only written, cut or punched while its lock is held. It's only cut
-  at the confirmed end, which never moves back. Each write goes past that end, or replaces the header,
-  or replaces the cell and time of a task that was just read. That task keeps its size and checksum,
-  and stays done if it was done. The retry delay never changes, and only `limit N` changes the limit
-  on attempts.
-- **Adding.** The new tasks' positions are in order between the old end and the new one, with room for
-  each payload. The end only moves once what was written is synced, and ids are only printed once the
-  new end is synced too. That the payloads and the right time are in those bytes, and that the right
-  ids are printed, is only tested.
-- **Handing out.** The task was just read as unfinished, with no mark to keep it aside, and an
-  exclusive lock at its position was granted. If it has a time, that's undamaged, and had come by the
-  clock. A count one higher than the one that was read has been written and synced, and it's never over
-  the limit that was just read. Taking a task only ever raises counts and changes times, and marks
-  nothing as done.
-- **Waiting.** A wait is the retry delay, doubled for each earlier attempt, up to a day. A task's
-  time is set that far ahead in the write that counts the attempt, and again when it fails, unless that
-  was its last. That's synced before the failure is confirmed, and leaves the count alone. That
-  every task in such a queue has room for a time, and is offered once it's due, is only tested.
-- **Finishing.** Before a task is confirmed as done, its mark has been written and synced, unless its
-  whole block read as zeros. That includes "it's done" from `show` or `retry`. Finishing a task changes
-  no other, and a sweep or `show` changes none. `fail` only changes that task's time.
-- **Retrying.** `retry ID` only changes the task that was named, and `retry --all` only ones that have
-  had an attempt. Each was read as delayed or set aside, and so not as done. Its time is cleared, and
-  its count too if it was set aside. That comes after the call that tells running workers, and is
-  synced before it's confirmed or its id is printed. That running tasks are left alone, that `--all`
-  misses none, and that workers then find them, is only tested.
-- **The limit.** `limit N` only succeeds once a header with N has been written and synced. It cuts and
-  punches nothing, and its only change to a task is to mark one that has no attempts left. Before a
-  higher limit is written, each such task that was found has its mark synced, unless it's running.
-  Reading the limit writes nothing. That every such task is found, that running ones aren't marked,
-  that workers find those that gain attempts, and what `limit` prints, is only tested.
-- **Punching.** Every byte that's punched is in a whole, undamaged block in which each task that was
-  found is done, including one that runs in from an earlier block. Their marks are written again and
-  synced first. Each such block that's looked at is punched, unless a call fails. A block's tasks are
-  all those that were found in any of its sectors. Finding every task in a sector, and looking at
-  every block that may have become free, are only tested.
-- **Zeros.** When a block is read, each sector of zeros is found to be damaged, unless the block is
-  whole and all zeros. A jump over holes never skips a last block that isn't full. That `list`,
-  `status` and workers read every block that isn't a hole, and name what they find, is only tested.
-- **Workers.** A program is started at most once for each handout, and inherits the input that
-  src/input.c was last asked to make, from that task's payload. The task is only finished if the
-  program exits with 0. Then it is, unless the worker fails or the queue refuses the task as damaged.
-  That refusal never ends a worker. After its program fails, a worker only takes another task if
-  src/output.c then says that no reader has gone. It never stops for a lost reader after a success.
+- **Changing the file.** A queue is only changed while its lock is held, and is never cut short of its
+  confirmed tasks. A write to one of those only replaces its cell and time. The task keeps its id,
+  size and checksum, and stays done if it was done. The retry delay never changes, and only `limit N`
+  changes the limit on attempts.
+- **Adding.** New tasks go after the old ones, in order, with room for each payload. They only join the
+  queue once what was written is on disk, and no id is printed until that step is on disk too. That
+  the right bytes are written, and the right ids printed, is only tested.
+- **Handing out.** A task is only handed out if it's unfinished, due, not set aside, and locked by this
+  worker. Its attempt is counted on disk first, and is never over the limit. Its payload has the size
+  and checksum that were stored. Taking a task never lowers a count, or marks a task as done.
+- **Waiting.** A wait is the retry delay, doubled for each earlier attempt, up to a day. It's saved in
+  the write that counts the attempt. When the queue is told of a failure, and attempts are left, the
+  wait starts again, and that's on disk before the reply. Reporting a failure changes no count and no
+  other task. That every task in such a queue has room for a time is only tested.
+- **Finishing.** A task is only confirmed as done once its done mark is on disk, or its whole block
+  reads as zeros. That includes "it's done" from `show` or `retry`. Finishing a task changes no other,
+  and neither `show` nor freeing space changes any.
+- **Retrying.** `retry ID` only changes that task, and `retry --all` only ones that have had an
+  attempt. Each was delayed or set aside, so none was done. It then has no time left to wait, and its
+  count is cleared only if it was set aside. That's on disk before `retry ID` succeeds, or `--all`
+  prints the id. That `--all` misses none is only tested.
+- **The limit.** `limit N` only succeeds once N is on disk. It removes no task. Its only change to a
+  task is to mark it to stay aside, and only if it has no attempts left or a damaged time. Before a
+  higher limit is written, each task that was found with no attempts left has that mark on disk,
+  unless it's done or running. Reading the limit writes nothing.
+- **Punching.** A block is only punched if it's whole, no damage was found in it, and every task found
+  there is done, including one that starts in an earlier block. Their done marks are on disk first.
+  Each such block that's looked at is punched, unless a call fails. That every block which may have
+  become free is looked at is only tested.
+- **Zeros.** When a block is read, each sector of zeros counts as damage, unless the block is whole
+  and all zeros. A last block that isn't full is never skipped as a hole.
+- **Workers.** A program is started at most once for each attempt, with that task's payload as its
+  input. The task is marked as done only if the program exits with 0. It then is, unless the worker
+  fails or the task's cell is damaged, and such damage never ends a worker. After a failed attempt, a
+  worker only goes on if its outputs still have readers. A lost reader never stops it after a success.
 - **Sessions and commands.** A session only finishes a task that a `done` request names. It only
   answers `done`, or sends a task, once the queue has confirmed that task or handed it out. The
-  commands `done` and `retry ID` only succeed once the queue has confirmed them. Reading a request, and
-  the wording of a reply, are only tested.
-- **The format.** A task's cell, its time and the header read back as they were written. A task that's looked
-  up is what its cell says, and a payload that's handed out has that cell's size and checksum. A new
-  header has the limit on attempts that it was given. Opening a queue syncs the folder that its path
-  names, and gives src/holes.c the device and inode of the file it opened. Syncing the folder that a
-  link leads to is only tested.
+  commands `done` and `retry ID` only succeed once the queue has confirmed them.
+- **The format.** A task's cell, its time and the header decode to what was encoded. Opening a queue
+  syncs the folder that its path names. Syncing the folder that a link leads to is only tested.
 
 ## What's only tested
-Besides what's named above: the order of tasks, that a task stays with one worker until its lease
-ends, that a valid request is accepted, reading and printing times, when `--drain` exits, logging
-damage, stopping at a signal, recovery after a kill or a power cut, and the C code.
+The rules above rely on these:
+- **Finding tasks and damage:** that a scan reads every block that isn't a hole, finds every task
+  there, knows whose bytes each sector has, and notices damage other than zeros. So "no byte of an
+  unfinished task is punched out" and "raising the limit brings back no task" are proved only for the
+  tasks that were found.
+- **Telling whether a task is running,** so that `retry` leaves it alone, and `limit` marks just the
+  tasks that aren't. Also that a running task stays with one worker.
+- **Reporting failures:** that a worker, or a session's `fail`, tells the queue of a failed attempt.
+- **Input and output:** that command lines, requests and times are read correctly, that each command
+  asks the queue for just what it was given, and what's printed or logged.
+- **The C code,** which punches holes, makes a program's input and checks for lost readers.
+
+These are only tested too:
+- Tasks are handed out oldest first, and a valid request is accepted.
+- Taking a task only sets it aside early if its payload is damaged.
+- Running workers find a task that becomes due, is retried, or gains attempts from a higher limit.
+- When `--drain` exits, stopping at a signal, and recovery after a kill or a power cut.
 
 The tests compare two workers with a plain list while the clock and the limit move both ways, and cut
 the power or fail the disk at each change on a simulated disk. The scripts in test/ run the built
