@@ -686,6 +686,14 @@ test "a wrong limit changes nothing" {
   })
 }
 
+test "a limit that's out of range is refused with the right range" {
+  with_queue(() => {
+    command = each("q limit", "other create --max-attempts")
+    outcome = run_command("{command} {each(-1, 0, 256)}")
+    expect outcome.exit_code == 2 and outcome.stdout == "" and outcome.stderr.contains("1 to 255")
+  })
+}
+
 test "the limit can be raised in a queue from an earlier build" {
   with_queue(() => {
     write_file("q", sample)
