@@ -694,6 +694,22 @@ test "a limit that's out of range is refused with the right range" {
   })
 }
 
+test "any whole number is either taken as the limit, or refused with the range that is" (
+  drawn: i128,
+) {
+  with_queue(() => {
+    number = each(drawn, drawn % 300, i128.max_value(), i128.min_value())
+    (file, command) = each(("q", "limit"), ("other", "create --max-attempts"))
+    outcome = run_command("{file} {command} {number}")
+    if 1 <= number <= 255 {
+      expect outcome == prints("") and run_command("{file} limit") == prints("{number}\n")
+    } else {
+      expect outcome.exit_code == 2 and outcome.stderr.contains(" 1 to 255 ")
+      expect run_command("q limit") == prints("3\n") and read_file_bytes("other") is none
+    }
+  })
+}
+
 test "the limit can be raised in a queue from an earlier build" {
   with_queue(() => {
     write_file("q", sample)
