@@ -89,14 +89,29 @@ type Command =
   | done(id: Position)  // mark a task as done
   | retry(id: Position?, Retry)  // offer a task that's delayed or set aside now
   // print the limit on attempts, or set it to N, from 1 to 255. A task that's set aside stays so
-  | limit(n: MaxAttempts?)
+  | limit(n: Limit?)
   | status  // count the unfinished tasks, and the bytes that the file takes up
   // print each unfinished task's id, status, attempts and size, and its time if it's delayed
   | list
   | show(id: Position)  // print an unfinished task
 
+// A limit on attempts as the user writes it. Read as a plain MaxAttempts, a number that doesn't fit
+// in a byte would be refused with a byte's range.
+data Limit { attempts: MaxAttempts }
+
+Limit is Shown {
+  fn text(self) -> Text { "{@attempts}" }
+}
+
+Limit is FromText {
+  misfit = "must be an integer from 1 to 255"
+
+  fn read(text: Str) -> Limit? { Limit { attempts: try MaxAttempts.of(try text.to_int()) } }
+}
+
 data Create {
-  max_attempts: MaxAttempts = 3,  // set a task aside after N attempts
+  // set a task aside after N attempts, from 1 to 255
+  max_attempts: Limit = Limit { attempts: 3 },
   // wait this long after a failure, and twice as long after each further one
   retry_delay: RetryDelay?,
 }
@@ -140,14 +155,17 @@ fn run(path: Path, command: Command) {
   claim if succeeds and command is :retry(some(id), _) { Queue.retry(id: id) returned _ }
 
   // `limit N` only succeeds once the queue has confirmed N, and nothing else changes the limit.
-  claim if succeeds and command is :limit(some(limit)) { Queue.set_limit(limit: limit) returned _ }
+  claim if succeeds and command is :limit(some(limit)) {
+    Queue.set_limit(limit: limit.attempts) returned _
+  }
+
   claim before Turn.commit(turn) {
     (last store.read_header returned found and turn.header.max_attempts == found.max_attempts)
-      or (command is :limit(some(limit)) and turn.header.max_attempts == limit)
+      or (command is :limit(some(limit)) and turn.header.max_attempts == limit.attempts)
   }
 
   match command {
-    :create(options) => store.create(path, options.max_attempts, options.retry_delay)
+    :create(options) => store.create(path, options.max_attempts.attempts, options.retry_delay)
     :add(tasks, options) => add(queue.open(path), tasks, options)
     :work(program, arguments, options) => {
       var opened = queue.open(path)
@@ -163,7 +181,7 @@ fn run(path: Path, command: Command) {
     }
     :retry(some(id), _) => queue.open(path).retry(id)
     :retry(none, _) => retry_all(queue.open(path))
-    :limit(some(limit)) => queue.open(path).set_limit(limit)
+    :limit(some(limit)) => queue.open(path).set_limit(limit.attempts)
     :limit(none) => io.write_stdout("{queue.open(path).limit()}\n")
     :status => print_status(queue.open(path).survey(), file_details.metadata_of(io.open(path)))
     :list => print_list(queue.open(path).survey())
