@@ -131,3 +131,22 @@ echo "a program isn't left a descriptor of the queue, through which it could hol
 "$PROGRAM" shared work --until-empty sh -c 'ls -l /proc/$$/fd' > descriptors
 grep -q '/descriptors$' descriptors
 expect "$(grep '/shared$' descriptors)" ""
+
+echo "a worker whose program can't be run names it and changes nothing, even on an empty queue"
+"$PROGRAM" unrun create --max-attempts 1
+echo "not a program" > notes.txt
+mkdir folder
+ln -s nowhere dangling
+for tasks in 0 20; do
+  seq $tasks | "$PROGRAM" unrun add --lines > /dev/null
+  cp unrun unrun.before
+  for program in no-such-program ./no-such-program notes.txt ./notes.txt ./folder ./dangling; do
+    for option in --until-empty --drain --; do
+      status=0
+      PATH=$PWD:$PATH timeout 30 "$PROGRAM" unrun work $option $program 2> log || status=$?
+      expect $status 1
+      grep -qF "$program" log
+      cmp unrun unrun.before
+    done
+  done
+done
