@@ -7,6 +7,7 @@ import tasks
 import ./input { Input }
 import ./output { Output }
 import ./queue { Handout, Queue, Refusal }
+import ./store { Store }
 
 // How long an idle worker waits before it looks for new tasks, or for those of a worker that died.
 const poll_interval = 100ms
@@ -28,6 +29,10 @@ pub fn run(edit queue: Queue, program: Setting, arguments: [Text], when_idle: Wh
   // Once `run_next` has failed, no more tasks are taken, and the worker fails.
   claim before run_next(_, _) { run_next never failed }
   claim if succeeds { run_next never failed }
+
+  // It doesn't touch the queue until it has found that its program can be run.
+  claim before Store.with_turn(_, _) { exec.check_exists returned _ }
+  claim before exec.run(started, _) { exec.check_exists(started) returned _ }
 
   // A damaged task never ends a worker.
   claim never fails Refusal.damaged
