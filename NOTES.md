@@ -1,7 +1,9 @@
 # Notes
 
 ## Open questions
-None.
+- Should a script whose `#!` line is missing, or names a missing interpreter, count as "isn't
+  executable"? It has the permission, so only starting it shows the fault. For now it counts among the
+  "other failures": it ends its worker, and costs one attempt each time that the worker is started.
 
 ## Rules that must always hold
 1. No byte of an unfinished task is ever punched out, even if the task has been set aside.
@@ -23,6 +25,7 @@ None.
 12. Once `limit N` has succeeded, that's the limit until it's changed again, through any kill or power
     cut.
 13. Changing the limit loses no task, and changes no task's id or bytes.
+14. A worker whose program is missing when it starts uses no attempt of any task.
 
 ## Other rules
 - A task that failed is offered again ahead of newer ones, at once unless the queue has a retry delay.
@@ -39,7 +42,8 @@ None.
 - `retry --all` doesn't read payloads, so it also retries a task whose payload is damaged.
 - There's no time limit on a task. A worker that hangs keeps its task until it's killed.
 - After SIGTERM or Ctrl-C, a worker only finishes the attempt that it has already counted.
-- A program that can't be started ends its worker, and costs the one task an attempt.
+- A worker only looks for its program as it starts. If that can't be started for a task all the same,
+  it ends the worker, and costs the one task an attempt.
 - A TCP reader is only known to have gone once something has been sent to it, and a UDP one may never
   be. A full disk, or a terminal that has hung up, doesn't count as a lost reader.
 - Whatever a task's program leaves running is killed when it exits, and its own exit code decides.

@@ -50,6 +50,9 @@ can use a queue at once. A worker that's killed after doing a task but before ma
 again, so make tasks safe to repeat. Its program is killed too, but may run for a moment after the
 task has gone to another worker.
 
+If a worker's program can't be found or isn't executable when the worker starts, the worker names it
+and exits with 1, even on an empty queue, and changes no task.
+
 If an attempt fails, and the worker's standard output or error is a pipe or socket whose reader has
 gone, as after `| head`, the worker says so if it can, takes no more tasks and exits with 1. That
 attempt stays counted. A program that exits with 0 still finishes its task, and its worker goes on.

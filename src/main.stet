@@ -273,6 +273,7 @@ fn main() -> u8 {
       io.Error(e) => e.unquoted()
       glue.LibraryError(e) => "{file}: {e.message}"
       exec.RunError(e) => "{e}"
+      worker.CannotRun(e) => "can't run {e.program}: {e.reason}"
       worker.OutputClosed(_) =>
         "this worker's output is closed: its reader has gone, so it takes no more tasks"
       FormatError(e) => "{file}: {e.message}"

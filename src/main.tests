@@ -209,11 +209,27 @@ test "a task whose program is killed by a signal isn't done" {
   })
 }
 
-test "a program that can't be started ends the worker" {
+test "a worker whose program can't be run when it starts names it, and changes nothing" {
   with_queue(() => {
+    Exec.only_scripts = true
     Exec.register("job", Script { runnable: false })
+    _ = run_command("q add --lines", input: each("", "one\ntwo\n"))
+    before = read_file_bytes("q")
+    (program, reason) = each(("job", "access is denied"), ("typo", "no such file or folder"))
+    expect run_command("q work {each("--", "--until-empty", "--drain")} {program}")
+      == refuses("can't run {program}: {reason}")
+    expect read_file_bytes("q") == before
+  })
+}
+
+test "a program that can't be started later on ends the worker" {
+  with_queue(() => {
+    Exec.register("job", Script {})
+    process = start_command("q work job")
+    _ = tasks.sleep(1s)
+    Exec.register_once("job", Script { runnable: false })
     _ = run_command("q add one two")
-    expect run_command("q work job").exit_code == 1
+    expect process.wait_for_exit(1m) == 1
     expect run_command("q list") == prints("4096 waiting 1 3\n4128 waiting 0 3\n")
   })
 }

@@ -12,6 +12,9 @@ import ./store { Store }
 // How long an idle worker waits before it looks for new tasks, or for those of a worker that died.
 const poll_interval = 100ms
 
+// The program was missing or wasn't executable when the worker started.
+pub data CannotRun { program: Text, reason: system.FsError }
+
 // An attempt failed, and so would every other that printed, through no fault of its task.
 pub type OutputClosed {}
 
@@ -38,6 +41,7 @@ pub fn run(edit queue: Queue, program: Setting, arguments: [Text], when_idle: Wh
   claim never fails Refusal.damaged
 
   command = exec.any_program(program, arguments)
+  exec.check_exists(command) catch reason { fail CannotRun { program: "{program}", reason } }
   queue.sweep()
 
   (_, received) = sockets.until_signal([:term, :int], forever, () => {
@@ -55,8 +59,8 @@ pub fn run(edit queue: Queue, program: Setting, arguments: [Text], when_idle: Wh
 }
 
 // Returns false if no task is waiting, or a signal came first. It fails if the program can't be
-// started, or fails with its output closed. That ends the worker, so neither a mistyped name nor
-// `| head` gets the whole queue set aside.
+// started, or fails with its output closed. That ends the worker, so neither a program that has
+// been removed nor `| head` gets the whole queue set aside.
 fn run_next(edit queue: Queue, command: Command) -> Bool {
   // The program is started at most once, and only on the task that was just handed out.
   claim exec.run.calls.size <= 1
