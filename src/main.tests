@@ -249,6 +249,23 @@ test "a failed attempt ends a worker whose output has lost its reader, even if i
   })
 }
 
+test "a program that tries to use the terminal ends the worker, even on a last attempt" {
+  with_queue(() => {
+    Exec.register("job", Script { steps: [:sleep(10s)] })
+    (limit, status, fate) = each((3, "waiting", ""), (1, "aside", ", so it's set aside"))
+    _ = run_command("q limit {limit}")
+    _ = run_command("q add one two")
+    Exec.wait.answer_next(:stopped(each(21, 22)))  // SIGTTIN or SIGTTOU
+    ended = run_command("q work {each("--until-empty", "--drain")} job")
+    expect ended.exit_code == 1
+      and ended.stderr.lines() == [
+        "shrinkq: task 4096 tried to use the terminal on attempt 1{fate}",
+        "shrinkq: this worker's program tried to use the terminal, so it takes no more tasks",
+      ]
+    expect run_command("q list") == prints("4096 {status} 1 3\n4128 waiting 0 3\n")
+  })
+}
+
 test "an idle worker picks up new tasks, and finishes the running one at SIGTERM or Ctrl-C" {
   with_queue(() => {
     Exec.register("job", Script { steps: [:read_to_end, :sleep(10s)] })
