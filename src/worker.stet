@@ -84,6 +84,12 @@ fn run_next(edit queue: Queue, command: Command) -> Bool {
     not has_program_succeeded() or Queue.finish returned _ or Queue.finish failed Refusal.damaged
   }
 
+  // The worker only goes on if its program exited or was killed. Any other end, such as being
+  // stopped at the terminal, is no fault of the task's, and would come to every other too.
+  claim if succeeds {
+    every exec.run failed e { e.result.status is :exited(_) | :killed(_) }
+  }
+
   // After a failed attempt, the worker only goes on if its outputs are then found to have readers.
   claim if succeeds {
     exec.run never called or has_program_succeeded() or last Output.has_lost_reader returned false
