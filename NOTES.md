@@ -44,6 +44,9 @@
 - After SIGTERM or Ctrl-C, a worker only finishes the attempt that it has already counted.
 - A worker only looks for its program as it starts. If that can't be started for a task all the same,
   it ends the worker, and costs the one task an attempt.
+- A program has tried to use the terminal if the system stops it for that: it read from it, changed
+  its modes, or wrote to it under `stty tostop`. If the worker has no terminal, or the program ignores
+  that signal, its exit code decides as usual.
 - A TCP reader is only known to have gone once something has been sent to it, and a UDP one may never
   be. A full disk, or a terminal that has hung up, doesn't count as a lost reader.
 - Whatever a task's program leaves running is killed when it exits, and its own exit code decides.

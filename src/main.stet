@@ -274,6 +274,8 @@ fn main() -> u8 {
       glue.LibraryError(e) => "{file}: {e.message}"
       exec.RunError(e) => "{e}"
       worker.CannotRun(e) => "can't run {e.program}: {e.reason}"
+      worker.NeedsTerminal(_) =>
+        "this worker's program tried to use the terminal, so it takes no more tasks"
       worker.OutputClosed(_) =>
         "this worker's output is closed: its reader has gone, so it takes no more tasks"
       FormatError(e) => "{file}: {e.message}"

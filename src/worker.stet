@@ -18,6 +18,9 @@ pub data CannotRun { program: Text, reason: system.FsError }
 // An attempt failed, and so would every other that printed, through no fault of its task.
 pub type OutputClosed {}
 
+// The program was stopped for using the terminal, as it would be on every other task that did.
+pub type NeedsTerminal {}
+
 // What a worker does when no task is waiting.
 pub type WhenIdle = wait | exit | exit_unless_delayed
 
@@ -59,8 +62,8 @@ pub fn run(edit queue: Queue, program: Setting, arguments: [Text], when_idle: Wh
 }
 
 // Returns false if no task is waiting, or a signal came first. It fails if the program can't be
-// started, or fails with its output closed. That ends the worker, so neither a program that has
-// been removed nor `| head` gets the whole queue set aside.
+// started, tries to use the terminal, or fails with its output closed. That ends the worker, so a
+// fault that isn't a task's, such as `| head`, doesn't get the whole queue set aside.
 fn run_next(edit queue: Queue, command: Command) -> Bool {
   // The program is started at most once, and only on the task that was just handed out.
   claim exec.run.calls.size <= 1
@@ -114,6 +117,7 @@ fn run_task(edit queue: Queue, command: Command, task: Handout) {
     queue.finish(task.id) catch Refusal.damaged { give_up(edit queue, task, status) }
   } else {
     give_up(edit queue, task, status)
+    if status == :needs_terminal { fail NeedsTerminal {} }
     if Output.has_lost_reader() { fail OutputClosed {} }
   }
 
