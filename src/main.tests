@@ -282,6 +282,23 @@ test "an idle worker picks up new tasks, and finishes the running one at SIGTERM
   })
 }
 
+test "an idle worker ends within two seconds if its queue is removed, or there's a new one" {
+  with_queue(() => {
+    Exec.register("job", Script {})
+    _ = run_command("q add --delay 3600 later")
+    process = start_command("q work {each("--", "--drain")} job")
+    _ = tasks.sleep(1s)
+    io.remove("q")
+    if each(true, false) {
+      _ = run_command("q create")
+      expect run_command("q add apple") == prints("4096\n")
+    }
+
+    expect process.wait_for_exit(2s) == 1 and Exec.calls.is_empty()
+    expect process.stderr() == "shrinkq: q: the queue has been removed, renamed or replaced\n"
+  })
+}
+
 test "a worker that's waiting for a slow add starts no task after SIGTERM" {
   with_queue(() => {
     Exec.register("job", Script {})
