@@ -65,4 +65,8 @@
 - If a task's cell is damaged while its program runs, the worker logs how the program ended and goes
   on. The task isn't marked as done.
 - If the queue ends in a damaged sector, `add` fills the rest of it, and starts in the next one.
+- A worker or session still takes the tasks that are waiting in a queue that has been renamed. If the
+  file has been removed, its next change to it fails, which ends it with 1.
+- FILE is looked up afresh each time that no task is waiting, through any links. If that fails for
+  another reason, such as a permission, it ends the worker or session.
 - Every command needs permission to write the file.

@@ -59,6 +59,12 @@ If an attempt fails, and the worker's standard output or error is a pipe or sock
 gone, as after `| head`, the worker says so if it can, takes no more tasks and exits with 1. That
 attempt stays counted. A program that exits with 0 still finishes its task, and its worker goes on.
 
+If a worker finds no task waiting, and FILE is gone or now names another file, it says so and exits
+with 1, even with `--until-empty` or `--drain`. An idle one notices within two seconds. A session then
+answers `take` with `error` in place of `empty`. If the queue was only renamed, both can still finish
+what they hold. **Stop a queue's workers and sessions before you overwrite it in place,** as with `cp`.
+They don't notice that, and may skip its tasks.
+
 A worker that holds several tasks at once starts `session` and writes lines to it. `take` is answered
 by `task ID ATTEMPT SIZE`, the task's bytes and a newline, or by `empty`. `done ID` is answered by
 `done` once that's on disk, and `fail ID` by the task's new status. A refusal is `error` and a reason.

@@ -13,13 +13,14 @@ import ./task { MaxAttempts, Position, Status, Task }
 
 pub type Queue { store: Store, cursor: Cursor }
 
-// Why a request about one task was refused. The queue is unchanged.
+// Why a request was refused. The queue is unchanged.
 pub table Refusal | message: Str {
   no_such_task    | "there's no such task"
   already_done    | "it's done"
   not_held        | "this worker doesn't hold it"
   not_set_aside   | "it isn't set aside"
   damaged         | "it's damaged"
+  name_lost       | "the queue has been removed, renamed or replaced"
 }
 
 pub data Handout { id: Position, attempt: u8, payload: List<u8> }
@@ -104,7 +105,14 @@ pub fn Queue.take_next(edit self) -> Handout? {
     if succeeds { io.File.sync returned _ }
   }
 
-  @store.with_turn((edit turn) => tasks.uncanceled(forever, () => next_handout(turn, edit @cursor)))
+  // It only says that no task is waiting if this is still the file that new ones are added to.
+  claim if succeeds and result is none { Store.has_its_name returned true }
+
+  @store.with_turn((edit turn) => tasks.uncanceled(forever, () => {
+    handout = next_handout(turn, edit @cursor)
+    if handout is none and not @store.has_its_name() { fail Refusal.name_lost }
+    handout
+  }))
 }
 
 // Whether a task was delayed when `take_next` last returned none.

@@ -17,7 +17,7 @@ const write_size = 1 << 20
 // which would then count as given back.
 const filler: u8 = 0xff
 
-pub type Store { file: io.File, holes: Descriptor }
+pub type Store { path: Path, file: io.File, holes: Descriptor }
 
 // Sole use of the file. Only `Store.with_turn` makes one.
 pub type Turn {
@@ -81,7 +81,17 @@ pub fn open(path: Path) -> Store {
 
   identity = file_details.metadata_of(file)
   holes = Holes.open(system.raw_name_bytes(path.display()), identity.device, identity.inode)
-  Store { file, holes }
+  Store { path, file, holes }
+}
+
+// Whether the path that it was opened by still leads to this file.
+pub fn Store.has_its_name(self) -> Bool {
+  // The path was valid then, so if it isn't now, it leads to a loop of links.
+  named = file_details.metadata(@path, follow: true) catch io.Error { reason: :invalid, .. } {
+    none
+  }
+
+  named is some(found) and found.is_same_file(file_details.metadata_of(@file))
 }
 
 // Whether this turn has taken the file's lock, and still has it.
