@@ -7,6 +7,10 @@ import ./sector { sector_size }
 import ./store { Turn }
 import ./task { Position, Task }
 
+// The kernel goes through all of a file's leases to answer for any one. So without a limit, a
+// session could make each command that looks at every task take minutes.
+pub const max_held = 1000
+
 pub type Cursor {
   frontier: Size = first_position,  // Nothing from here on has been looked at.
 
@@ -21,6 +25,7 @@ pub type Cursor {
   retries: u32 = 0,                   // the header's, when this last started over
   logged: Set<Position> = Set(),      // the damaged sectors that have been logged since then
 }
+  claim @held.size <= max_held
 
 pub fn Cursor.new() -> Cursor { Cursor {} }
 
