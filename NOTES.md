@@ -26,6 +26,7 @@
     cut.
 13. Changing the limit loses no task, and changes no task's id or bytes.
 14. A worker whose program is missing when it starts uses no attempt of any task.
+15. A running task is never taken for one that's set aside.
 
 ## Other rules
 - A task that failed is offered again ahead of newer ones, at once unless the queue has a retry delay.
@@ -55,6 +56,8 @@
 - `done` is safe to repeat. Nothing is kept about the tasks in a hole, so it accepts any id there.
 - An `add` that fails or is killed before it prints its ids may still have added its tasks.
 - `add --lines` ends a line at LF or CR LF, and an empty line is an empty task.
+- A task that someone else has marked as done counts toward a session's 1,000 until the session sends
+  `done` or `fail` for it. At 1,000, `take` is refused even if no task is waiting.
 - A session ignores a last request that has no newline, since it may have been cut off.
 - The header's block and a last block that isn't full are never punched out.
 - A punch that fails is logged, and the task is still done. Each worker, as it starts, frees any space

@@ -68,8 +68,10 @@ They don't notice that, and may skip its tasks.
 A worker that holds several tasks at once starts `session` and writes lines to it. `take` is answered
 by `task ID ATTEMPT SIZE`, the task's bytes and a newline, or by `empty`. `done ID` is answered by
 `done` once that's on disk, and `fail ID` by the task's new status. A refusal is `error` and a reason.
-Tasks that a session still holds when it ends count as failed, so each has used an attempt. `take`
-checks every task that other workers hold, so it may slow down when they hold thousands.
+Tasks that a session still holds when it ends count as failed, so each has used an attempt.
+**A session holds at most 1,000 tasks at once.** A `take` beyond that is refused, and uses no attempt.
+Each session that holds that many slows other workers' `take`, and can add about a second to `list`,
+`status`, `limit N` or `retry --all` for every 100,000 tasks that have had an attempt.
 ```console
 $ shrinkq jobs.q retry 4128
 $ printf 'take\ndone 4128\ntake\n' | shrinkq jobs.q session

@@ -31,11 +31,14 @@ pub fn Cursor.new() -> Cursor { Cursor {} }
 
 pub fn Cursor.holds(self, id: Position) -> Bool { @held.has(id) }
 
+pub fn Cursor.is_full(self) -> Bool { @held.size >= max_held }
+
 // Whether a task was delayed when `lease_next` last returned none.
 pub fn Cursor.has_delayed(self) -> Bool { not @delayed.is_empty() }
 
 // Leases the oldest waiting task, if there is one.
 pub fn Cursor.lease_next(edit self, turn: Turn) -> Task? {
+  proved require not @is_full()
   claim if succeeds and result is some(task) { task.may_run(turn.header.max_attempts, turn.now) }
 
   // The task is as it has just been read from the file, and the kernel has granted the lease.

@@ -134,6 +134,20 @@ test "a session goes on after a request that it refuses" {
   })
 }
 
+test "a session holds 1,000 tasks at most, and a take beyond that uses no attempt" {
+  set_time_limit(120s)
+  with_queue(() => {
+    _ = run_command("q add --lines", input: "x\n".repeat(1002))
+    requests = List.filled(1001, "take") + [each("done 4096", "fail 4096"), "take", "take"]
+    replies = session_with(requests.map(request => request[..]))
+    refusal = "error this worker holds as many tasks as it may"
+    next = if replies[2001] == "done" { "task 36096 1 1" } else { "task 4096 2 1" }
+    expect replies[1998..2001] == ["task 36064 1 1", "x", refusal]
+    expect replies[2002..] == [next, "x", refusal]
+    expect run_command("q list").stdout.lines().last() == "36128 waiting 0 1"
+  })
+}
+
 test "a request that's cut off isn't acted on" {
   with_queue(() => {
     _ = run_command("q add one")

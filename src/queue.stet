@@ -20,6 +20,7 @@ pub table Refusal | message: Str {
   not_held        | "this worker doesn't hold it"
   not_set_aside   | "it isn't set aside"
   damaged         | "it's damaged"
+  hands_full      | "this worker holds as many tasks as it may"
   name_lost       | "the queue has been removed, renamed or replaced"
 }
 
@@ -108,6 +109,11 @@ pub fn Queue.take_next(edit self) -> Handout? {
   // It only says that no task is waiting if this is still the file that new ones are added to.
   claim if succeeds and result is none { Store.has_its_name returned true }
 
+  // It's refused for holding too many tasks just when that's so, and then uses no attempt.
+  claim (fails Refusal.hands_full) == (old @cursor).is_full()
+  claim if fails Refusal.hands_full { Turn.save never called }
+
+  if @cursor.is_full() { fail Refusal.hands_full }
   @store.with_turn((edit turn) => tasks.uncanceled(forever, () => {
     handout = next_handout(turn, edit @cursor)
     if handout is none and not @store.has_its_name() { fail Refusal.name_lost }
@@ -133,6 +139,8 @@ spec fn is_recount(found: Task, saved: Task) -> Bool {
 }
 
 fn next_handout(turn: Turn, edit cursor: Cursor) -> Handout? {
+  proved require not cursor.is_full()
+
   while cursor.lease_next(turn) is some(waiting) {
     invariant after io.File.write_at(_, _, _) returned _ { io.File.sync returned _ }
 
