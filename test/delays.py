@@ -62,6 +62,14 @@ try:
         assert worker.stdout.readline() == id
     time.sleep(1)
     assert bytes_read(worker) - before < size / 4
+
+    print("nor when one of them is retried")
+    before = bytes_read(worker)
+    *kept, last = ids.splitlines(keepends=True)
+    run("many", "retry", last.strip())
+    assert worker.stdout.readline() == last
+    assert bytes_read(worker) - before < size / 4
+    ids = "".join(kept) + run("many", "add", "--delay", "3600", "again")
 finally:
     worker.terminate()
     worker.wait()
