@@ -2,6 +2,7 @@
 import system { FakeDisk, FakeLog }
 import tasks
 import ./fakes { FakeHoles }
+import ./header
 import ./holes { Holes }
 import ./queue { Queue }
 
@@ -107,6 +108,86 @@ test "behind many delayed tasks, an idle worker reads no more than behind one" {
   before = Disk.read_at.calls.size
   expect worker.take_next() is none and worker.has_delayed()
   expect Disk.read_at.calls.size - before == 2  // the header and one task
+}
+
+// Finishes the tasks that are waiting. Returns their ids, and how many reads it took to find them.
+fn work_off(edit worker: Queue) -> (List<Int>, Int) {
+  var ids = List<Int>(), reads = 0
+  loop {
+    before = Disk.read_at.calls.size
+    handout = worker.take_next()
+    reads += Disk.read_at.calls.size - before
+    id = handout?.id else return (ids, reads)
+    ids.push(id)
+    worker.finish(id)
+  }
+}
+
+// Returns an idle worker, and the ids of the tasks that it has passed: `aside` that are set aside,
+// and then `delayed` of `size` bytes.
+fn idle_behind(aside: Size, delayed: Size, size: Size) -> (Queue, List<Position>) {
+  store.create("q", 1)
+  var worker = queue.open("q")
+  ids = worker.add(List.filled(aside, "x".bytes))
+  for id in ids {
+    expect worker.take_next()?.id == id and worker.give_up(id) == :set_aside
+  }
+
+  payload = "x".repeat(size)
+  later = worker.add(List.filled(delayed, payload.bytes), :after(3600))
+  expect worker.take_next() is none
+  (worker, ids + later)
+}
+
+// Each u8 picks a task to retry before the worker looks again.
+type Retries { picks: List<u8>, is_then_all: Bool } where picks.size <= 4
+
+test "what a worker reads after any retries goes by their number, and not by the queue's size" (
+  length: Length,
+  rounds: [Retries; 4],
+) {
+  (idle, ids) = idle_behind(aside: 4, delayed: 60, size: length.bytes)
+  var worker = idle, left = ids
+  for round in rounds {
+    var retried = List<Int>()
+    for pick in round.picks {
+      id = left.remove(Int(pick) % left.size)
+      queue.open("q").retry(id)
+      retried.push(id)
+    }
+
+    if round.is_then_all {
+      for id in queue.open("q").retry_all().ids { retried.push(id) }
+      left.retain(id => not retried.has(id))
+    }
+
+    (taken, reads) = work_off(edit worker)
+    expect taken == retried.sorted() and reads <= 3 + 5 * retried.size
+  }
+}
+
+// The ways in which a worker can be left to look at every task again.
+type Upheaval = higher_limit | many_retries | many_at_once | retry_by_earlier_build
+
+test "a worker that has to look at every task again doesn't read their payloads again" {
+  set_time_limit(120s)
+  upheaval = each(Upheaval.all)
+  aside = if upheaval is :many_retries | :many_at_once { 300 } else { 1 }
+  (idle, ids) = idle_behind(aside, delayed: 2, size: 1_000_000)
+  var worker = idle
+  match upheaval {
+    :higher_limit => queue.open("q").set_limit(2)
+    :many_retries => for id in reverse ids[..aside] { queue.open("q").retry(id) }
+    :many_at_once => _ = queue.open("q").retry_all()
+    :retry_by_earlier_build => {
+      queue.open("q").retry(ids[0])
+      Fs.files["q"][header.header_size..4096].fill(0)
+    }
+  }
+
+  (taken, reads) = work_off(edit worker)
+  expect taken == if upheaval == :higher_limit { [] } else { ids[..aside].map(id => Int(id)) }
+  expect reads <= 20 + 5 * taken.size  // Each of the large tasks has 250 blocks.
 }
 
 test "a worker logs a time that's damaged while it waits for it, and doesn't take that task" {
