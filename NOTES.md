@@ -27,6 +27,7 @@
 13. Changing the limit loses no task, and changes no task's id or bytes.
 14. A worker whose program is missing when it starts uses no attempt of any task.
 15. A running task is never taken for one that's set aside.
+16. Running workers find every retried task, with no restart needed.
 
 ## Other rules
 - A task that failed is offered again ahead of newer ones, at once unless the queue has a retry delay.
@@ -34,7 +35,8 @@
 - `--delay` counts from when the add has read its input and got its turn at the file.
 - A wait from the handout counts from just before the attempt is counted on disk.
 - A delayed task that's retried keeps its count, so its next wait is still twice the last.
-- If the clock was set back during an attempt that fails, workers start a new pass, as after a `retry`.
+- A worker logs a damaged sector at most once in each pass. It starts a new pass if more than 224 tasks
+  have been retried since it last looked, or an earlier build retried one.
 - If the limit is raised during a task's last attempt, and its worker is then killed, the task waits
   from the handout, as after any other attempt.
 - A `limit N` that fails may still have changed the limit. One that raises it starts a new pass.

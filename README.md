@@ -134,7 +134,8 @@ that isn't full and is all zeros. So is a sector with a cell that fails its chec
   of the file that isn't a hole. `retry --all` does too, and retries what it can.
 - `show`, `retry` and `done` refuse an id there as damaged, and so does a session.
 - A worker or session that goes past the sector logs it before it hands out any later task, and goes
-  on. It does so once in each pass through the queue, and a `retry` starts a new pass.
+  on. It only searches for damage in what it hasn't passed before, but also logs any that it meets
+  when it looks at a task again.
 - Adding still works.
 - Its block is kept, and so is each block with bytes of a task that started in that sector.
 
@@ -159,6 +160,9 @@ do two flipped bits that add or remove the mark for staying aside.
   the same sector as its count, so an attempt and the wait after it reach the disk together.
 - A worker remembers the delayed tasks that it has passed, and reads them again when they're due
   (src/cursor.stet).
+- The header's block has notes of the last 224 tasks that were retried, so a running worker reads just
+  those again (src/notes.stet). If it has missed a note, or the limit was raised, it makes a new pass
+  over the tasks, which skips their payloads.
 - A worker holds a task by a lock on its bytes, which the kernel drops if the worker dies. A task with
   no attempts left and no lock is set aside.
 - Before the limit is raised, each such task gets a mark in its cell that keeps it aside. Once those

@@ -1,6 +1,7 @@
 // Finds the oldest waiting task without reading the whole queue each time. All of this can be
 // worked out again from the file, so none of it is saved.
 import sorted { SortedSet }
+import ./block { start_of }
 import ./cell { cell_size }
 import ./header { first_position }
 import ./sector { sector_size }
@@ -12,18 +13,20 @@ import ./task { Position, Task }
 pub const max_held = 1000
 
 pub type Cursor {
-  frontier: Size = first_position,  // Nothing from here on has been looked at.
+  frontier: Size = first_position,  // Nothing from here on has been looked at in this pass.
+  checked: Size = first_position,   // An earlier pass has looked for damage up to here.
 
   // The earlier ones that may be waiting again.
   passed: SortedSet<Position> = SortedSet(),
 
   // The earlier ones that can't be waiting before a time, soonest first. They aren't read again
-  // until then, so whoever makes a task's time earlier has to call `Turn.announce_retry`.
+  // until then, so whoever makes a task's time earlier has to call `Turn.announce_retry`. Its
+  // entry here then stays, and only costs a needless read.
   delayed: SortedSet<(Moment, Position)> = SortedSet(),
 
   held: Map<Position, Task> = Map(),  // the ones that this process has leased
-  retries: u32 = 0,                   // the header's, when this last started over
-  logged: Set<Position> = Set(),      // the damaged sectors that have been logged since then
+  retries: u32 = 0,                   // the header's, when this last caught up
+  logged: Set<Position> = Set(),      // the damaged sectors that have been logged in this pass
 }
   claim @held.size <= max_held
 
@@ -46,8 +49,7 @@ pub fn Cursor.lease_next(edit self, turn: Turn) -> Task? {
     store.was_read(task) and any Turn.try_lease(_, leased) returned true { leased == task }
   }
 
-  if turn.header.retries != @retries { self = Cursor { held: @held, retries: turn.header.retries } }
-
+  @catch_up(turn)
   while @delayed.first() is some((time, id)) and time <= turn.now {
     _ = @passed.add(id)
     _ = @delayed.pop_first()
@@ -67,8 +69,21 @@ pub fn Cursor.release(edit self, turn: Turn, id: Position) {
   task = @held.swap_remove(id) else return
   turn.end_lease(task)
 
-  // After a retry the frontier may be behind this task again, with older ones still to come.
+  // In a new pass the frontier may be behind this task again, with older ones still to come.
   if id < @frontier { _ = @passed.add(id) }
+}
+
+// Notes the tasks that have been retried since it last looked, or else starts a new pass.
+fn Cursor.catch_up(edit self, turn: Turn) {
+  if turn.retried_since(@retries) is some(ids) {
+    for id in ids {
+      if id < @frontier { _ = @passed.add(id) }
+    }
+  } else {
+    self = Cursor { held: @held, checked: max(@checked, @frontier) }
+  }
+
+  @retries = turn.header.retries
 }
 
 fn Cursor.lease_passed(edit self, turn: Turn) -> Task? {
@@ -97,6 +112,9 @@ fn Cursor.lease_new(edit self, turn: Turn) -> Task? {
 
     for at in block.damage { @log_damage(at) }
     @frontier = max(@frontier, block.at + block.size)
+
+    // The middle of a large task is only searched for damage once.
+    @frontier = max(@frontier, min(block.next_start(), start_of(@checked)))
   }
 
   none
@@ -130,7 +148,10 @@ fn Cursor.confirm_delayed(edit self, turn: Turn) {
   }
 }
 
+// Returns none for a task that this process holds, since `release` notes that again.
 fn Cursor.read_again(edit self, turn: Turn, id: Position) -> Task? {
+  if @holds(id) { return none }
+
   found = turn.look_up(id)
   if found == :damage or (found is :task(task) and task.has_lost_its_time()) {
     @log_damage(id - id % sector_size)

@@ -28,7 +28,7 @@ table Length | bytes: Size {
 type Outcome = finished | failed | held
 
 // A u8 picks one of the sectors.
-type Step = add(Length) | next(Outcome) | retry | damage(u8, is_zeroed: Bool)
+type Step = add(Length) | next(Outcome) | retry | new_pass | damage(u8, is_zeroed: Bool)
 
 // One worker, and what it has to log in its present pass through the queue.
 type Pass {
@@ -45,7 +45,10 @@ fn Pass.apply(edit self, step: Step) {
     :retry => if @worker.survey().unfinished.first_where(e => e.status == :set_aside)
         is some(entry) {
       @worker.retry(entry.task.position)
-      (@owed, @reached) = (copy @damaged, 0)
+    }
+    :new_pass => {
+      for limit in [u8(3), 2] { @worker.set_limit(limit) }
+      @owed.retain(at => not logged_sectors().has(at))
       Log.lines = []
     }
     :damage(pick, is_zeroed) => {

@@ -153,7 +153,7 @@ fn confirms_retry() -> Bool {
 }
 
 // A retry makes no more changes than this, which the next two tests check.
-const most_retry_changes = 8
+const most_retry_changes = 9
 
 test "a retry that was confirmed survives a power cut" {
   _ = worker_past_a_task_set_aside()

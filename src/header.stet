@@ -1,5 +1,5 @@
-// The header at the start of the file. It has the first block to itself, and is all in the first
-// sector, so a power cut leaves either the old header or the new one.
+// The header at the start of the file. No task shares its block. It's all in the first sector, so a
+// power cut leaves either the old header or the new one.
 //
 //   magic: 8   end: 8   retries: 4   max_attempts: 1   CRC of those: 4
 //
@@ -32,8 +32,8 @@ pub data Header {
   // finish.
   end: End = first_position,
 
-  // Changes when a task is retried, its time is made earlier or the limit is raised, to tell
-  // running workers to look back.
+  // Goes up for each task that's retried or has its time made earlier, and when the limit is
+  // raised, to tell running workers to look back. notes.stet tells them where.
   retries: u32 = 0,
 }
 

@@ -56,8 +56,14 @@ claim before Turn.save(_, task) inside Store.with_turn {
     }
 }
 
-// Each of these three says which bytes it writes.
-claim never uses io.File.write_at except [Turn.write_tasks, Turn.commit, Turn.save, io.save_new]
+// Each of these four says which bytes it writes.
+claim never uses io.File.write_at except [
+  Turn.write_tasks,
+  Turn.commit,
+  Turn.save,
+  Turn.write_note,
+  io.save_new,
+]
 
 // There's no other way to change a file, apart from making a new one.
 claim never uses files except [

@@ -275,7 +275,7 @@ pub fn Queue.give_up(edit self, id: Position) -> Status {
     if task.has_attempts_left(turn.header.max_attempts)
         and next_attempt_at(turn, task, turn.now) is some(time) {
       // This only happens if the clock has been set back since the handout.
-      if task.timer is :until(saved) and time < saved { turn.announce_retry() }
+      if task.timer is :until(saved) and time < saved { turn.announce_retry([id]) }
       task.delay_until(time)
       turn.save(task)
       turn.commit()
@@ -311,7 +311,7 @@ pub fn Queue.retry(self, id: Position) {
   }
 
   // Workers have been told before the task changes, and the change is on the disk when it returns.
-  claim before Turn.save(_, task) { task.is_done or Turn.announce_retry returned _ }
+  claim before Turn.save(_, task) { task.is_done or was_announced(task) }
   claim if succeeds {
     any Turn.save(_, task) returned _ { not task.is_done }
   }
@@ -348,7 +348,7 @@ pub fn Queue.retry_all(self) -> Retried {
   }
 
   // Workers have been told before a task changes, and each that's named is changed on the disk.
-  claim before Turn.save(_, _) { Turn.announce_retry returned _ }
+  claim before Turn.save(_, task) { was_announced(task) }
   claim if succeeds {
     every id in result.ids {
       any Turn.save(_, task) returned _ { task.position == id }
@@ -389,13 +389,17 @@ spec fn is_retry(turn: Turn, found: Task, saved: Task) -> Bool {
     and saved.is_due(schedule.at_once)
 }
 
+spec fn was_announced(task: Task) -> Bool {
+  any Turn.announce_retry(_, ids) returned _ { ids.has(task.position) }
+}
+
 spec fn may_retry(turn: Turn, task: Task) -> Bool {
   task.status(turn.header.max_attempts, turn.now, is_leased: false) is :set_aside | :delayed
 }
 
 fn make_waiting(edit turn: Turn, chosen: [Task]) {
   // This comes first, so that a kill can't leave a waiting task that no worker will look for.
-  if not chosen.is_empty() { turn.announce_retry() }
+  if not chosen.is_empty() { turn.announce_retry(chosen.map(task => task.position)) }
 
   for found in chosen {
     var task = copy found

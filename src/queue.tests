@@ -2,6 +2,7 @@ import clock { FakeClock }
 import system { FakeDisk, FakeLog }
 import ./fakes { FakeHoles }
 import ./holes { Holes }
+import ./notes
 
 with Fs, Disk, FileInfo, FileControl = FakeDisk.new(), Holes = FakeHoles.new(), Log = FakeLog.new()
 
@@ -195,6 +196,40 @@ test "a retried task goes before a newer one that had already failed" {
 
   open("q").retry(4096)
   expect [worker.next(), worker.next(), worker.next()] == ["a 1", "b 2", "empty"]
+}
+
+test "a task that's retried early isn't handed out again, or delayed, when its old time comes" {
+  store.create("q", 3, retry_delay: each(none, 3600))
+  var worker = open("q")
+  _ = worker.add(["a"], :after(60))
+  expect worker.next() == "empty"
+  open("q").retry(4096)
+  expect worker.next() == "a 1"
+
+  if each(true, false) { expect worker.next() == "empty" and not worker.has_delayed() }
+  _ = tasks.sleep(60s)
+  expect worker.next() == "empty" and worker.statuses() == [:running]
+}
+
+test "a running worker finds retried tasks, oldest first, however many it has missed" {
+  set_time_limit(120s)
+  var worker = queue_of([])
+  count = notes.capacity + each(-1, 0, 1)
+  ids = worker.add(List.filled(count + 1, "a".bytes), :after(3600))
+  expect worker.next() == "empty"
+  for id in reverse ids[1..] { open("q").retry(id) }
+  for id in ids[1..] { expect worker.take_next()?.id == id }
+  expect worker.next() == "empty" and worker.has_delayed()
+}
+
+test "a running worker finds a retried task whose note is damaged" {
+  var worker = queue_of([])
+  _ = worker.add(["a"], :after(3600))
+  expect worker.next() == "empty"
+  open("q").retry(4096)
+  at = notes.place_of(1) + each(0..notes.note_size)
+  Fs.files["q"][at] ^= 0x10
+  expect worker.next() == "a 1"
 }
 
 test "a task stays done once a retry has been refused for that reason" {

@@ -6,6 +6,7 @@ import ./block { Block }
 import ./cell
 import ./header { End, FormatError, Header, block_size, first_position, header_size }
 import ./holes { Descriptor, Holes }
+import ./notes { note_size }
 import ./schedule { RetryDelay, Start }
 import ./sector { sector_size }
 import ./task { MaxAttempts, PayloadSize, Position, Task, Timer }
@@ -152,13 +153,38 @@ fn Turn.change_header(edit self, changed: Header) {
   @commit()
 }
 
-// Tells running workers that a task which they've gone past may be waiting sooner than they expect.
-pub fn Turn.announce_retry(edit self) {
-  @change_header(Header { ..@header, retries: @header.retries +% 1 })
+// Tells running workers that these tasks may be waiting sooner than they expect.
+pub fn Turn.announce_retry(edit self, ids: [Position]) {
+  // The count comes first, so that a kill can't leave a note that passes for a later retry's.
+  before = @header.retries
+  @change_header(Header { ..@header, retries: before +% u32.wrap(ids.size) })
+  if ids.size > notes.capacity { return }
+  for index, id in ids { @write_note(before +% u32(index + 1), id) }
+}
+
+fn Turn.write_note(self, number: u32, id: Position) {
+  claim before io.File.write_at(_, at, bytes) {
+    at >= sector_size and at + bytes.size <= first_position
+  }
+
+  @file.write_at(notes.place_of(number), notes.encode(number, id))
+}
+
+// The tasks that have been announced since the header's count was `retries`. Returns none if the
+// notes don't tell, and then it may be any of them.
+pub fn Turn.retried_since(self, retries: u32) -> List<Position>? {
+  var ids = List<Position>(), number = retries
+  while number != @header.retries {
+    number = number +% 1
+    ids.push(try notes.decode(@read(notes.place_of(number), note_size), number))
+  }
+
+  ids
 }
 
 // Changes the limit on attempts, once this turn's writes are durable. If it's raised, the same
 // write tells running workers to look back, since they forget a task that's on its last attempt.
+// It leaves no note, so they look at every task.
 pub fn Turn.set_limit(edit self, limit: MaxAttempts) {
   retries = if limit > @header.max_attempts { @header.retries +% 1 } else { @header.retries }
   @change_header(Header { ..@header, max_attempts: limit, retries })
