@@ -109,16 +109,15 @@ pub fn Queue.take_next(edit self) -> Handout? {
   // It only says that no task is waiting if this is still the file that new ones are added to.
   claim if succeeds and result is none { Store.has_its_name returned true }
 
-  // It's refused for holding too many tasks just when that's so, and then uses no attempt.
-  claim (fails Refusal.hands_full) == (old @cursor).is_full()
-  claim if fails Refusal.hands_full { Turn.save never called }
+  // It's only refused for holding too many tasks if that's so, and then uses no attempt.
+  claim if fails Refusal.hands_full { (old @cursor).is_full() and Turn.save never called }
 
-  if @cursor.is_full() { fail Refusal.hands_full }
-  @store.with_turn((edit turn) => tasks.uncanceled(forever, () => {
-    handout = next_handout(turn, edit @cursor)
-    if handout is none and not @store.has_its_name() { fail Refusal.name_lost }
-    handout
-  }))
+  // A damaged task is passed over.
+  claim never fails Refusal.damaged
+
+  @store.with_turn(
+    (edit turn) => tasks.uncanceled(forever, () => next_handout(@store, turn, edit @cursor))
+  )
 }
 
 // Whether a task was delayed when `take_next` last returned none.
@@ -138,16 +137,17 @@ spec fn is_recount(found: Task, saved: Task) -> Bool {
     and (saved.position, saved.size, saved.checksum) == (found.position, found.size, found.checksum)
 }
 
-fn next_handout(turn: Turn, edit cursor: Cursor) -> Handout? {
-  proved require not cursor.is_full()
-
+fn next_handout(opened: Store, turn: Turn, edit cursor: Cursor) -> Handout? {
+  if cursor.is_full() { fail Refusal.hands_full }
   while cursor.lease_next(turn) is some(waiting) {
+    invariant not cursor.is_full()
     invariant after io.File.write_at(_, _, _) returned _ { io.File.sync returned _ }
 
     if hand_out(turn, waiting) is some(handout) { return handout }
     cursor.release(turn, waiting.position)
   }
 
+  if not opened.has_its_name() { fail Refusal.name_lost }
   none
 }
 
@@ -429,6 +429,12 @@ pub fn Queue.set_limit(self, limit: MaxAttempts) {
 
   claim after io.File.write_at(_, _, _) returned _ {
     if succeeds { io.File.sync returned _ }
+  }
+
+  // No limit is written but the one that was there, and this one.
+  claim before Turn.commit(turn) {
+    turn.header.max_attempts == limit
+      or (last store.read_header returned found and turn.header.max_attempts == found.max_attempts)
   }
 
   // It loses no task, and its one change to any is to mark one that was set aside already.

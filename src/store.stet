@@ -201,6 +201,10 @@ pub fn Turn.append(edit self, payloads: [[u8]], start: Start) -> List<Position> 
     last Turn.commit(turn) returned _ and turn.header.end == @header.end
   }
 
+  // The limit stays as it is.
+  claim @header.max_attempts == old @header.max_attempts
+  claim before Turn.commit(turn) { turn.header.max_attempts == old @header.max_attempts }
+
   // The end only moves once the tasks are on the disk.
   claim before Turn.commit(turn) {
     turn.header.end == old @header.end
