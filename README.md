@@ -184,13 +184,15 @@ which the next section lists.
 - **Changing the file.** A queue is only changed while its lock is held, and is never cut short of its
   confirmed tasks. A write to one of those only replaces its cell and time. The task keeps its id,
   size and checksum, and stays done if it was done. The retry delay never changes, and only `limit N`
-  changes the limit on attempts.
+  changes the limit on attempts. A note of a retry overwrites neither the header nor a task.
 - **Adding.** New tasks go after the old ones, in order, with room for each payload. They only join the
   queue once what was written is on disk, and no id is printed until that step is on disk too. That
   the right bytes are written, and the right ids printed, is only tested.
 - **Handing out.** A task is only handed out if it's unfinished, due, not set aside, and locked by this
   worker. Its attempt is counted on disk first, and is never over the limit. Its payload has the size
   and checksum that were stored. Taking a task never lowers a count, or marks a task as done.
+  No worker or session holds more than 1,000 tasks, and a `take` that's refused for that changes none.
+  The queue only says that no task is waiting once FILE has been found to still name it.
 - **Waiting.** A wait is the retry delay, doubled for each earlier attempt, up to a day. It's saved in
   the write that counts the attempt. When the queue is told of a failure, and attempts are left, the
   wait starts again, and that's on disk before the reply. Reporting a failure changes no count and no
@@ -216,11 +218,13 @@ which the next section lists.
   input. The task is marked as done only if the program exits with 0. It then is, unless the worker
   fails or the task's cell is damaged, and such damage never ends a worker. After a failed attempt, a
   worker only goes on if its outputs still have readers. A lost reader never stops it after a success.
+  A worker reads and changes no task until its program has been found to be executable. It only goes
+  on after a program that exited or was killed, so not after one that was stopped at the terminal.
 - **Sessions and commands.** A session only finishes a task that a `done` request names. It only
   answers `done`, or sends a task, once the queue has confirmed that task or handed it out. The
   commands `done` and `retry ID` only succeed once the queue has confirmed them.
-- **The format.** A task's cell, its time and the header decode to what was encoded. Opening a queue
-  syncs the folder that its path names. Syncing the folder that a link leads to is only tested.
+- **The format.** A task's cell, its time, the header and a note decode to what was encoded. Opening a
+  queue syncs the folder that its path names. Syncing the folder that a link leads to is only tested.
 
 ## What's only tested
 The rules above rely on these:
@@ -230,6 +234,8 @@ The rules above rely on these:
   tasks that were found.
 - **Telling whether a task is running,** so that `retry` leaves it alone, and `limit` marks just the
   tasks that aren't. Also that a running task stays with one worker.
+- **Telling whether FILE still names the queue,** whether a program is executable, and whether it was
+  stopped at the terminal.
 - **Reporting failures:** that a worker, or a session's `fail`, tells the queue of a failed attempt.
 - **Input and output:** that command lines, requests and times are read correctly, that each command
   asks the queue for just what it was given, and what's printed or logged.
@@ -239,14 +245,16 @@ These are only tested too:
 - Tasks are handed out oldest first, and a valid request is accepted.
 - Taking a task only sets it aside early if its payload is damaged.
 - Running workers find a task that becomes due, is retried, or gains attempts from a higher limit.
+- What a worker reads after a retry, and how long any command takes.
 - When `--drain` exits, stopping at a signal, and recovery after a kill or a power cut.
 
 The tests compare two workers with a plain list while the clock and the limit move both ways, and cut
 the power or fail the disk at each change on a simulated disk. The scripts in test/ run the built
 program on real files. They kill workers at random, crash their programs, put a fault in each system
-call of src/holes.c, close their pipes and sockets, skip a terabyte of holes, work behind 100,000
-delayed tasks, and kill `limit` on as many. src/sample.q is a queue from an earlier build, which has to
-stay readable.
+call of src/holes.c, close their pipes and sockets, give them a terminal, move their queue, skip a
+terabyte of holes, work behind 100,000 delayed tasks, and run and kill `limit` on as many.
+slow/retries.py, which is run by hand, times retries behind 4 GB of delayed tasks. src/sample.q is a
+queue from an earlier build, which has to stay readable.
 
 ## What's checked at run time
 The checksums of the header, of each cell, time and payload, and that src/holes.c has opened the
