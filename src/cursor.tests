@@ -165,7 +165,12 @@ test "what a worker reads after any retries goes by their number, and not by the
     }
 
     (taken, reads) = work_off(edit worker)
-    expect taken == retried.sorted() and reads <= 3 + 5 * retried.size
+    expect taken == retried.sorted()
+
+    // Each take reads the header, and the last also reads one delayed task. A retried task costs
+    // its note, its cell and its payload, and once it's done, two looks of two reads each at its
+    // hole.
+    expect reads <= 2 + 8 * retried.size
   }
 }
 
