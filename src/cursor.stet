@@ -10,7 +10,7 @@ import ./task { Position, Task }
 
 // The kernel goes through all of a file's leases to answer for any one. So without a limit, a
 // session could make each command that looks at every task take minutes.
-pub const max_held = 1000
+const max_held = 1000
 
 pub type Cursor {
   frontier: Size = first_position,  // Nothing from here on has been looked at in this pass.
@@ -42,6 +42,7 @@ pub fn Cursor.has_delayed(self) -> Bool { not @delayed.is_empty() }
 // Leases the oldest waiting task, if there is one.
 pub fn Cursor.lease_next(edit self, turn: Turn) -> Task? {
   proved require not @is_full()
+  claim if succeeds and result is some(task) { @holds(task.position) }
   claim if succeeds and result is some(task) { task.may_run(turn.header.max_attempts, turn.now) }
 
   // The task is as it has just been read from the file, and the kernel has granted the lease.
@@ -66,6 +67,8 @@ pub fn Cursor.lease_next(edit self, turn: Turn) -> Task? {
 
 // Ends this process's lease, if it has one. The task is offered again if it may still run.
 pub fn Cursor.release(edit self, turn: Turn, id: Position) {
+  claim if (old self).holds(id) { not @is_full() }
+
   task = @held.swap_remove(id) else return
   turn.end_lease(task)
 
