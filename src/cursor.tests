@@ -150,7 +150,7 @@ test "what a worker reads after any retries goes by their number, and not by the
   rounds: [Retries; 4],
 ) {
   (idle, ids) = idle_behind(aside: 4, delayed: 60, size: length.bytes)
-  var worker = idle, left = ids
+  var worker = idle, left = ids, allowance = 0
   for round in rounds {
     var retried = List<Int>()
     for pick in round.picks {
@@ -169,8 +169,9 @@ test "what a worker reads after any retries goes by their number, and not by the
 
     // Each take reads the header, and the last also reads one delayed task. A retried task costs
     // its note, its cell and its payload, and once it's done, two looks of two reads each at its
-    // hole.
-    expect reads <= 2 + 8 * retried.size
+    // hole. The second only comes once no older task is delayed, so it may be in a later round.
+    allowance += 2 + 8 * retried.size - reads
+    expect allowance >= 0
   }
 }
 
