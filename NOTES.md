@@ -1,52 +1,37 @@
 # Notes
 
-## Open questions
-- Should a script whose `#!` line is missing, or names a missing interpreter, count as "isn't
-  executable"? It has the permission, so only starting it shows the fault. For now it counts among the
-  "other failures": it ends its worker, and costs one attempt each time that the worker is started.
-
 ## Rules that must always hold
-1. No byte of an unfinished task is ever punched out, even if the task has been set aside.
-2. A task that was confirmed as done never comes back.
-3. Each attempt is counted on disk before the task is handed out, and a task that has used all its
-   attempts isn't handed out again unless someone asks for that. A task that's set aside stays so
-   until it's retried, however the limit changes.
-4. A task whose adding was confirmed is kept, byte for byte and at the same position, until it's
-   done, through any kill or power cut.
-5. The oldest waiting task is handed out first, and to one worker at a time.
-6. A whole block that holds only finished tasks goes back to the disk, unless it's damaged, or has
+1. No byte of an unfinished task is ever punched out. Once its adding is confirmed, a task keeps its id
+   and its bytes until it's done, through any wait, kill, power cut or change of the limit, and even if
+   it's set aside.
+2. A task that was confirmed as done never comes back, not even through `retry --all`.
+3. Each attempt is counted on disk before the task is handed out. Waiting uses no attempt, and nor does
+   a worker whose program is missing when it starts.
+4. A task that has used all its attempts is set aside, though never while it's running. It then isn't
+   handed out until someone retries it, however the limit changes.
+5. The oldest waiting task is handed out first, and to one worker at a time. Running workers find every
+   task that becomes due or is retried, with no restart needed.
+6. No task is handed out before its time, through any kill or power cut, unless someone retries it.
+7. Once `limit N` has succeeded, that's the limit until it's changed again, through any kill or power
+   cut.
+8. A whole block that holds only finished tasks goes back to the disk, unless it's damaged, or has
    bytes of a task that started in a damaged sector.
-7. A zeroed sector outside a whole block of zeros never makes a task count as done, or gets its bytes
+9. A zeroed sector outside a whole block of zeros never makes a task count as done, or gets its bytes
    punched out.
-8. A worker whose output has lost its reader fails one more attempt at most.
-9. No task is handed out before its time, through any kill or power cut, unless someone retries it.
-10. A delayed task is kept byte for byte, and is offered once it's due, with no restart needed.
-11. Waiting uses no attempt, and `retry --all` never brings back a task that's done.
-12. Once `limit N` has succeeded, that's the limit until it's changed again, through any kill or power
-    cut.
-13. Changing the limit loses no task, and changes no task's id or bytes.
-14. A worker whose program is missing when it starts uses no attempt of any task.
-15. A running task is never taken for one that's set aside.
-16. Running workers find every retried task, with no restart needed.
+10. A worker whose output has lost its reader fails one more attempt at most.
 
 ## Other rules
-- A task that failed is offered again ahead of newer ones, at once unless the queue has a retry delay.
-  A retried task keeps its place too.
 - `--delay` counts from when the add has read its input and got its turn at the file.
-- A wait from the handout counts from just before the attempt is counted on disk.
-- A delayed task that's retried keeps its count, so its next wait is still twice the last.
-- A worker logs a damaged sector at most once in each pass. It starts a new pass if more than 224 tasks
-  have been retried since it last looked, or an earlier build retried one.
-- If the limit is raised during a task's last attempt, and its worker is then killed, the task waits
-  from the handout, as after any other attempt.
-- A `limit N` that fails may still have changed the limit. One that raises it starts a new pass.
+- A wait from the handout counts from just before the attempt is counted on disk. That goes for a last
+  attempt too, if the limit is raised during it and its worker is then killed.
+- A worker logs a damaged sector at most once in each pass. It starts a new pass if the limit is
+  raised, more than 224 tasks have been retried since it last looked, or an earlier build retried one.
+- A `limit N` that fails may still have changed the limit.
 - `limit N` doesn't report damage, and can't keep a task aside that's hidden in a damaged sector.
 - `work --drain` doesn't wait for a task that another worker is running, even if that then fails.
 - `retry --all` doesn't read payloads, so it also retries a task whose payload is damaged.
 - There's no time limit on a task. A worker that hangs keeps its task until it's killed.
 - After SIGTERM or Ctrl-C, a worker only finishes the attempt that it has already counted.
-- A worker only looks for its program as it starts. If that can't be started for a task all the same,
-  it ends the worker, and costs the one task an attempt.
 - A program has tried to use the terminal if the system stops it for that: it read from it, changed
   its modes, or wrote to it under `stty tostop`. If the worker has no terminal, or the program ignores
   that signal, its exit code decides as usual.

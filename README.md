@@ -51,9 +51,12 @@ again, so make tasks safe to repeat. Its program is killed too, but may run for 
 task has gone to another worker.
 
 If a worker's program can't be found or isn't executable when the worker starts, the worker names it
-and exits with 1, even on an empty queue, and changes no task. If a program tries to use the terminal,
-as to ask for a password, its worker says so, takes no more tasks and exits with 1. That attempt stays
-counted.
+and exits with 1, even on an empty queue, and changes no task. It only looks that once. If the program
+can't be started for a task all the same, the worker exits with 1, and that attempt stays counted. So
+an executable script with a missing or wrong `#!` line ends its worker, and costs one attempt each time.
+
+If a program tries to use the terminal, as to ask for a password, its worker says so, takes no more
+tasks and exits with 1. That attempt stays counted.
 
 If an attempt fails, and the worker's standard output or error is a pipe or socket whose reader has
 gone, as after `| head`, the worker says so if it can, takes no more tasks and exits with 1. That
