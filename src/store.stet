@@ -41,6 +41,11 @@ pub spec fn was_read(task: Task) -> Bool {
     or any Turn.next_block returned some(block) { block.tasks.has(task) }
 }
 
+// Whether each write so far has been followed by a sync, and so is on the disk.
+pub spec fn all_is_synced() -> Bool {
+  after io.File.write_at(_, _, _) returned _ { io.File.sync returned _ }
+}
+
 // The task keeps its place and its payload, and if it's done, it stays done.
 pub spec fn may_replace(found: Task, saved: Task) -> Bool {
   (saved.position, saved.size, saved.checksum) == (found.position, found.size, found.checksum)
@@ -137,9 +142,7 @@ pub fn Turn.commit(self) {
   }
 
   claim if succeeds { io.File.write_at returned _ }
-  claim after io.File.write_at(_, _, _) returned _ {
-    if succeeds { io.File.sync returned _ }
-  }
+  claim if succeeds { all_is_synced() }
 
   @file.write_at(0, header.encode(@header))
   @file.sync()

@@ -12,9 +12,7 @@ pub fn Queue.add(self, payloads: [[u8]], start: Start = :after(0)) -> List<Posit
   // It changes no task that was there already.
   claim before Turn.save(_, task) { task.is_done and store.was_read(task) }
 
-  claim after io.File.write_at(_, _, _) returned _ {
-    if succeeds { io.File.sync returned _ }
-  }
+  claim if succeeds { store.all_is_synced() }
 
   @store.with_turn((edit turn) => {
     end = turn.header.end

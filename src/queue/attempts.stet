@@ -40,9 +40,7 @@ pub fn Queue.take_next(edit self) -> Handout? {
     }
   }
 
-  claim after io.File.write_at(_, _, _) returned _ {
-    if succeeds { io.File.sync returned _ }
-  }
+  claim if succeeds { store.all_is_synced() }
 
   // It only says that no task is waiting if this is still the file that new ones are added to.
   claim if succeeds and result is none { Store.has_its_name returned true }
@@ -65,7 +63,7 @@ fn next_handout(opened: Store, turn: Turn, edit cursor: Cursor) -> Handout? {
   if cursor.is_full() { fail Refusal.hands_full }
   while cursor.lease_next(turn) is some(waiting) {
     invariant not cursor.is_full()
-    invariant after io.File.write_at(_, _, _) returned _ { io.File.sync returned _ }
+    invariant store.all_is_synced()
 
     if hand_out(turn, waiting) is some(handout) { return handout }
     cursor.release(turn, waiting.position)
@@ -80,9 +78,7 @@ fn hand_out(turn: Turn, waiting: Task) -> Handout? {
   proved require waiting.may_run(turn.header.max_attempts, turn.now)
   claim before Turn.save(_, task) { is_recount(waiting, task) }
   claim if succeeds { io.File.sync returned _ }
-  claim after io.File.write_at(_, _, _) returned _ {
-    if succeeds { io.File.sync returned _ }
-  }
+  claim if succeeds { store.all_is_synced() }
 
   // The attempt is counted before the payload is even read, since a huge one can kill a worker too.
   var task = copy waiting
@@ -130,10 +126,7 @@ pub fn Queue.give_up(edit self, id: Position) -> Status {
     }
   }
 
-  // All that it writes is on the disk when it returns.
-  claim after io.File.write_at(_, _, _) returned _ {
-    if succeeds { io.File.sync returned _ }
-  }
+  claim if succeeds { store.all_is_synced() }
 
   if not @cursor.holds(id) { fail Refusal.not_held }
   @store.with_turn((edit turn) => {

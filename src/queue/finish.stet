@@ -22,10 +22,7 @@ pub fn Queue.finish(edit self, id: Position) {
         })
   }
 
-  // All that it writes is on the disk when it returns.
-  claim after io.File.write_at(_, _, _) returned _ {
-    if succeeds { io.File.sync returned _ }
-  }
+  claim if succeeds { store.all_is_synced() }
 
   @store.with_turn((edit turn) => {
     // A mark that's there already may not be durable, so it's written again.

@@ -18,9 +18,7 @@ pub fn Queue.set_limit(self, limit: MaxAttempts) {
     last Turn.commit(turn) returned _ and turn.header.max_attempts == limit
   }
 
-  claim after io.File.write_at(_, _, _) returned _ {
-    if succeeds { io.File.sync returned _ }
-  }
+  claim if succeeds { store.all_is_synced() }
 
   // No limit is written but the one that was there, and this one.
   claim before Turn.commit(turn) {

@@ -22,15 +22,11 @@ pub fn Queue.retry(self, id: Position) {
     any Turn.save(_, task) returned _ { not task.is_done }
   }
 
-  claim after io.File.write_at(_, _, _) returned _ {
-    if succeeds { io.File.sync returned _ }
-  }
+  claim if succeeds { store.all_is_synced() }
 
   // It only says that the task is done once its mark is on the disk.
   claim if fails Refusal.already_done { was_marked_done(id) }
-  claim after io.File.write_at(_, _, _) returned _ {
-    if fails Refusal.already_done { io.File.sync returned _ }
-  }
+  claim if fails Refusal.already_done { store.all_is_synced() }
 
   @store.with_turn((edit turn) => {
     task = unfinished_task(turn, id) else fail Refusal.already_done
@@ -61,9 +57,7 @@ pub fn Queue.retry_all(self) -> Retried {
     }
   }
 
-  claim after io.File.write_at(_, _, _) returned _ {
-    if succeeds { io.File.sync returned _ }
-  }
+  claim if succeeds { store.all_is_synced() }
 
   @store.with_turn((edit turn) => {
     survey = @survey_in(turn)

@@ -12,9 +12,7 @@ pub fn Queue.payload(self, id: Position) -> List<u8> {
   // It changes no task, and only says that this one is done once its mark is on the disk.
   claim before Turn.save(_, task) { task.is_done and store.was_read(task) }
   claim if fails Refusal.already_done { was_marked_done(id) }
-  claim after io.File.write_at(_, _, _) returned _ {
-    if fails Refusal.already_done { io.File.sync returned _ }
-  }
+  claim if fails Refusal.already_done { store.all_is_synced() }
 
   @store.with_turn((edit turn) => {
     task = unfinished_task(turn, id) else fail Refusal.already_done
