@@ -33,8 +33,7 @@ fn unfinished_task(turn: Turn, id: Position) -> Task? {
   task = try existing_task(turn, id)
   if not task.is_done { return task }
 
-  // Whoever finished it may have been killed before its sync, or that may have failed.
-  turn.save(task)
+  turn.save_mark(task)
   turn.commit()
   none
 }

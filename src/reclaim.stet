@@ -154,14 +154,12 @@ fn is_finished(owner: Found) -> Bool {
   }
 }
 
-// A done mark whose sync failed in another process still reads back, but no later sync saves it
-// unless it's written again.
 fn save_marks_again(turn: Turn, block: Block, owners: [Found]) {
   claim if succeeds { were_saved(block, owners) }
 
-  for task in block.tasks { turn.save(task) }
+  for task in block.tasks { turn.save_mark(task) }
   for owner in owners {
-    if owner is :task(task) { turn.save(task) }
+    if owner is :task(task) { turn.save_mark(task) }
   }
 }
 

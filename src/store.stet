@@ -368,6 +368,13 @@ pub fn Turn.save(self, task: Task) {
   @file.write_at(task.position, cell.encode_head(task))
 }
 
+// Writes a task's mark, for being done or kept aside, whether or not it reads as there already.
+//
+// Reading a mark doesn't show that it's on the disk. Whoever wrote it may have been killed before
+// its sync. If that sync failed instead, the mark still reads back from the kernel's cache, but no
+// later sync saves it unless it's written again. So call this and `commit` before relying on one.
+pub fn Turn.save_mark(self, task: Task) { @save(task) }
+
 pub fn Turn.punch(self, at: Size, size: Size) { Holes.punch(@holes, at, size) }
 
 // A lease is a lock on the task's bytes, which the kernel drops when its process ends. So a killed

@@ -25,11 +25,10 @@ pub fn Queue.finish(edit self, id: Position) {
   claim if succeeds { store.all_is_synced() }
 
   @store.with_turn((edit turn) => {
-    // A mark that's there already may not be durable, so it's written again.
     if existing_task(turn, id) is some(found) {
       var task = copy found
       task.finish()
-      turn.save(task)
+      turn.save_mark(task)
       reclaim.commit_and_punch(turn, id, sector.end_of_task(task))
     } else {
       turn.commit()

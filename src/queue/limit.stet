@@ -87,13 +87,12 @@ fn Queue.keep_aside_in(self, turn: Turn, block: Block) {
   for found in block.tasks {
     if found.attempts < turn.header.max_attempts { continue }
 
-    // A mark of either kind that's there already may not be durable, so it's written again.
     if found.is_done {
-      turn.save(found)
+      turn.save_mark(found)
     } else if @status_of(turn, found) == :set_aside {
       var task = copy found
       task.keep_aside()
-      turn.save(task)
+      turn.save_mark(task)
     }
   }
 }
