@@ -285,7 +285,7 @@ fn main() -> u8 {
       worker.OutputClosed(_) =>
         "this worker's output is closed: its reader has gone, so it takes no more tasks"
       FormatError(e) => "{file}: {e.message}"
-      Refusal(e) if e == :name_lost => "{file}: {e.message}"
+      queue.NameLost(_) => "{file}: {queue.name_lost_message}"
       Refusal(e) => "{e.message}"
       DamageFound(e) => "{file}: tasks may have been lost in the damaged sectors at {e.sectors}"
     }

@@ -1,5 +1,5 @@
-// The queue's operations. Each takes one turn at the file. After any failure but a Refusal, drop
-// the Queue, which ends its leases.
+// The queue's operations, which are in the parts below. Each takes one turn at the file. After any
+// failure but a Refusal or NameLost, drop the Queue, which ends its leases.
 part queue/add, queue/attempts, queue/finish, queue/retry, queue/limit, queue/survey, queue/specs
 
 import io
@@ -15,7 +15,7 @@ import ./task { MaxAttempts, Position, Status, Task }
 
 pub type Queue { store: Store, cursor: Cursor }
 
-// Why a request was refused. The queue is unchanged.
+// Why a request was refused. No task has changed.
 pub table Refusal | message: Str {
   no_such_task    | "there's no such task"
   already_done    | "it's done"
@@ -23,8 +23,13 @@ pub table Refusal | message: Str {
   not_set_aside   | "it isn't set aside"
   damaged         | "it's damaged"
   hands_full      | "this worker holds as many tasks as it may"
-  name_lost       | "the queue has been removed, renamed or replaced"
 }
+
+// No task is waiting, and the queue's name no longer leads to its file, so none will be added. A
+// damaged task may have been set aside on the way to finding that.
+pub type NameLost {}
+
+pub const name_lost_message = "the queue has been removed, renamed or replaced"
 
 pub fn open(path: Path) -> Queue { Queue { store: store.open(path), cursor: Cursor() } }
 

@@ -6,7 +6,7 @@
 //
 // A request that's refused gets `error` and the reason. The session's leases end when it does.
 import io
-import ./queue { Handout, Queue, Refusal }
+import ./queue { Handout, NameLost, Queue, Refusal, name_lost_message }
 import ./task { Position }
 
 type Request = next | finish(Position) | give_up(Position)
@@ -26,7 +26,14 @@ pub fn run(edit queue: Queue) {
 
   var input = io.stdin()
   while next_line(edit input) is some(line) {
-    reply = answer(edit queue, line) catch Refusal(e) { concat(["error {e.message}\n"]) }
+    reply = answer(edit queue, line) catch failure {
+      match failure {
+        Refusal(e) => error_reply(e.message)
+        NameLost(_) => error_reply(name_lost_message)
+        else => fail failure
+      }
+    }
+
     io.write_stdout(reply)
   }
 }
@@ -53,7 +60,7 @@ fn answer(edit queue: Queue, line: [u8]) -> List<u8> {
     any Queue.take_next returned some(task) { result == task_reply(task) }
   }
 
-  request = parse(line) else return concat(["error expected take, done ID or fail ID\n"])
+  request = parse(line) else return error_reply("expected take, done ID or fail ID")
   match request {
     :next => {
       task = queue.take_next() else return concat(["empty\n"])
@@ -70,6 +77,8 @@ fn answer(edit queue: Queue, line: [u8]) -> List<u8> {
 fn task_reply(task: Handout) -> List<u8> {
   concat(["task {task.id} {task.attempt} {task.payload.size}\n", task.payload, "\n"])
 }
+
+fn error_reply(reason: Str) -> List<u8> { concat(["error {reason}\n"]) }
 
 fn parse(line: [u8]) -> Request? {
   match (try line.utf8()).words().list() {

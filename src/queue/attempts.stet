@@ -69,7 +69,7 @@ fn next_handout(opened: Store, turn: Turn, edit cursor: Cursor) -> Handout? {
     cursor.release(turn, waiting.position)
   }
 
-  if not opened.has_its_name() { fail Refusal.name_lost }
+  if not opened.has_its_name() { fail NameLost {} }
   none
 }
 
