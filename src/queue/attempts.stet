@@ -59,6 +59,9 @@ pub fn Queue.take_next(edit self) -> Handout? {
 // Whether a task was delayed when `take_next` last returned none.
 pub fn Queue.has_delayed(self) -> Bool { @cursor.has_delayed() }
 
+// What `take_next` does during its turn. It can't be a method, because the turn borrows the queue's
+// store while the cursor changes. Both tests that can fail a take are here, since the prover can't
+// follow them through `take_next`'s closures.
 fn next_handout(opened: Store, turn: Turn, edit cursor: Cursor) -> Handout? {
   if cursor.is_full() { fail Refusal.hands_full }
   while cursor.lease_next(turn) is some(waiting) {
