@@ -20,12 +20,12 @@ pub type Cursor {
   passed: SortedSet<Position> = SortedSet(),
 
   // The earlier ones that can't be waiting before a time, soonest first. They aren't read again
-  // until then, so whoever makes a task's time earlier has to call `Turn.announce_retry`. Its
+  // until then, so whoever makes a task's time earlier has to call `Turn.ask_to_look_back`. Its
   // entry here then stays, and only costs a needless read.
   delayed: SortedSet<(Moment, Position)> = SortedSet(),
 
   held: Map<Position, Task> = Map(),  // the ones that this process has leased
-  retries: u32 = 0,                   // the header's, when this last caught up
+  look_backs: u32 = 0,                // the header's count, when this last caught up
   logged: Set<Position> = Set(),      // the damaged sectors that have been logged in this pass
 }
   claim @held.size <= max_held
@@ -76,9 +76,9 @@ pub fn Cursor.release(edit self, turn: Turn, id: Position) {
   if id < @frontier { _ = @passed.add(id) }
 }
 
-// Notes the tasks that have been retried since it last looked, or else starts a new pass.
+// Remembers each task that it has been asked to look back at, or else starts a new pass.
 fn Cursor.catch_up(edit self, turn: Turn) {
-  if turn.retried_since(@retries) is some(ids) {
+  if turn.look_backs_since(@look_backs) is some(ids) {
     for id in ids {
       if id < @frontier { _ = @passed.add(id) }
     }
@@ -86,7 +86,7 @@ fn Cursor.catch_up(edit self, turn: Turn) {
     self = Cursor { held: @held, checked: max(@checked, @frontier) }
   }
 
-  @retries = turn.header.retries
+  @look_backs = turn.header.look_backs
 }
 
 fn Cursor.lease_passed(edit self, turn: Turn) -> Task? {
@@ -94,7 +94,7 @@ fn Cursor.lease_passed(edit self, turn: Turn) -> Task? {
   while @passed.iter().at_least(from).next() is some(id) {
     from = id + 1
     _ = @passed.remove(id)
-    if @read_again(turn, id) is some(task) and @lease_or_note(turn, task) { return task }
+    if @read_again(turn, id) is some(task) and @lease_or_remember(turn, task) { return task }
   }
 
   none
@@ -110,7 +110,7 @@ fn Cursor.lease_new(edit self, turn: Turn) -> Task? {
 
       // The rest of the task may have damage in it, so the search doesn't jump to its end.
       @frontier = task.position + cell_size
-      if not @holds(task.position) and @lease_or_note(turn, task) { return task }
+      if not @holds(task.position) and @lease_or_remember(turn, task) { return task }
     }
 
     for at in block.damage { @log_damage(at) }
@@ -123,8 +123,8 @@ fn Cursor.lease_new(edit self, turn: Turn) -> Task? {
   none
 }
 
-// Leases the task if it's waiting. If it may be later, this notes when to look at it again.
-fn Cursor.lease_or_note(edit self, turn: Turn, task: Task) -> Bool {
+// Leases the task if it's waiting. If it may be later, this remembers when to look at it again.
+fn Cursor.lease_or_remember(edit self, turn: Turn, task: Task) -> Bool {
   if task.may_run(turn.header.max_attempts, turn.now) {
     if turn.try_lease(task) { return true }
 
@@ -137,8 +137,8 @@ fn Cursor.lease_or_note(edit self, turn: Turn, task: Task) -> Bool {
   false
 }
 
-// Tasks that were noted as delayed may be done by now, or running. This takes them off that list
-// until the first one really is delayed, so an idle worker usually reads just one.
+// Tasks that are remembered as delayed may be done by now, or running. This takes them off that
+// list until the first one really is delayed, so an idle worker usually reads just one.
 fn Cursor.confirm_delayed(edit self, turn: Turn) {
   while @delayed.first() is some((_, id)) {
     if @read_again(turn, id) is some(task)
@@ -151,7 +151,7 @@ fn Cursor.confirm_delayed(edit self, turn: Turn) {
   }
 }
 
-// Returns none for a task that this process holds, since `release` notes that again.
+// Returns none for a task that this process holds, since `release` remembers that one.
 fn Cursor.read_again(edit self, turn: Turn, id: Position) -> Task? {
   if @holds(id) { return none }
 

@@ -1,7 +1,7 @@
 // The header at the start of the file. No task shares its block. It's all in the first sector, so a
 // power cut leaves either the old header or the new one.
 //
-//   magic: 8   end: 8   retries: 4   max_attempts: 1   CRC of those: 4
+//   magic: 8   end: 8   look_backs: 4   max_attempts: 1   CRC of those: 4
 //
 // A queue with a retry delay has a magic of 4 bytes, and the delay in the other 4. So it's refused
 // by earlier builds, which wouldn't wait.
@@ -32,9 +32,9 @@ pub data Header {
   // finish.
   end: End = first_position,
 
-  // Goes up for each task that's retried or has its time made earlier, and when the limit is
-  // raised, to tell running workers to look back. notes.stet tells them where.
-  retries: u32 = 0,
+  // How often running workers have been asked to look back at tasks that they've passed.
+  // notes.stet says when that happens, and how.
+  look_backs: u32 = 0,
 }
 
 pub table FormatError | message: Str {
@@ -55,7 +55,7 @@ pub fn encode(header: Header) -> [u8; header_size] {
   }
 
   bytes.store_le64(8, u64(header.end))
-  bytes.store_le32(16, header.retries)
+  bytes.store_le32(16, header.look_backs)
   bytes[20] = header.max_attempts
   bytes.store_le32(21, crc.crc32c(0, bytes[..21]))
   bytes.copy_items(0, copy_size, copy_size)
@@ -83,7 +83,7 @@ fn decode_copy(bytes: [u8]) -> Header {
   Header {
     retry_delay,
     end: End.of(bytes.load_le64(8)) else fail FormatError.damaged_header,
-    retries: bytes.load_le32(16),
+    look_backs: bytes.load_le32(16),
     max_attempts: MaxAttempts.of(bytes[20]) else fail FormatError.damaged_header,
   }
 }

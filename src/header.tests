@@ -6,7 +6,7 @@ test "a header reads back as it was written" (header: Header) {
 
 // Queues that are already on disk depend on these bytes.
 test "the layout stays as it is" {
-  bytes = encode(Header { max_attempts: 3, end: 8192, retries: 9 })
+  bytes = encode(Header { max_attempts: 3, end: 8192, look_backs: 9 })
   expect bytes.starts_with("SHRINKQ1")
   expect codec.hex(bytes[8..21]) == "00200000000000000900000003"
   expect encode(Header { max_attempts: 3, retry_delay: 258 })

@@ -1,9 +1,18 @@
-// Notes of which tasks were retried last, so that a running worker needn't look at any others.
+// The notes in the file that tell running workers where to look back.
 //
-//   the task's id: 8   the header's count of retries: 4   CRC of those: 4
+// A worker doesn't read the tasks that it has passed again unless it expects them to be waiting. So
+// whoever makes one waiting sooner than that asks for a look back, by counting it in the header.
+// That's done:
+// - For each task that's retried, with a note of its id.
+// - For a task whose failure makes its time earlier, as the clock was set back. It gets a note too.
+// - When the limit is raised, with no note, since any task on its last attempt may run again.
 //
-// They fill the header's block after its first sector, and each replaces the oldest. Nothing is
-// lost with one: a worker that misses a note looks at every task instead.
+// A worker that finds a new count reads just the tasks in the new notes. If one of those is
+// missing, it looks at every task instead, so nothing is lost with a note.
+//
+//   the task's id: 8   the header's count of look-backs: 4   CRC of those: 4
+//
+// The notes fill the header's block after its first sector, and each replaces the oldest.
 import crc
 import ./header { block_size }
 import ./sector { sector_size }
@@ -12,7 +21,7 @@ import ./task { Position }
 pub const note_size = 16
 pub const capacity = (block_size - sector_size) / note_size
 
-// Where the note goes for the retry that brings the header's count to `number`.
+// Where the note goes for the look-back that brings the header's count to `number`.
 pub fn place_of(number: u32) -> Size { sector_size + Int(number) % capacity * note_size }
 
 pub fn encode(number: u32, id: Position) -> [u8; note_size] {

@@ -157,10 +157,10 @@ fn Turn.change_header(edit self, changed: Header) {
 }
 
 // Tells running workers that these tasks may be waiting sooner than they expect.
-pub fn Turn.announce_retry(edit self, ids: [Position]) {
-  // The count comes first, so that a kill can't leave a note that passes for a later retry's.
-  before = @header.retries
-  @change_header(Header { ..@header, retries: before +% u32.wrap(ids.size) })
+pub fn Turn.ask_to_look_back(edit self, ids: [Position]) {
+  // The count comes first, so that a kill can't leave a note that passes for a later one.
+  before = @header.look_backs
+  @change_header(Header { ..@header, look_backs: before +% u32.wrap(ids.size) })
   if ids.size > notes.capacity { return }
   for index, id in ids { @write_note(before +% u32(index + 1), id) }
 }
@@ -173,11 +173,11 @@ fn Turn.write_note(self, number: u32, id: Position) {
   @file.write_at(notes.place_of(number), notes.encode(number, id))
 }
 
-// The tasks that have been announced since the header's count was `retries`. Returns none if the
-// notes don't tell, and then it may be any of them.
-pub fn Turn.retried_since(self, retries: u32) -> List<Position>? {
-  var ids = List<Position>(), number = retries
-  while number != @header.retries {
+// The tasks to look back at, for a worker that last saw this count in the header. Returns none if
+// the notes don't tell, and then it may be any of them.
+pub fn Turn.look_backs_since(self, count: u32) -> List<Position>? {
+  var ids = List<Position>(), number = count
+  while number != @header.look_backs {
     number = number +% 1
     ids.push(try notes.decode(@read(notes.place_of(number), note_size), number))
   }
@@ -189,8 +189,9 @@ pub fn Turn.retried_since(self, retries: u32) -> List<Position>? {
 // write tells running workers to look back, since they forget a task that's on its last attempt.
 // It leaves no note, so they look at every task.
 pub fn Turn.set_limit(edit self, limit: MaxAttempts) {
-  retries = if limit > @header.max_attempts { @header.retries +% 1 } else { @header.retries }
-  @change_header(Header { ..@header, max_attempts: limit, retries })
+  is_raised = limit > @header.max_attempts
+  look_backs = if is_raised { @header.look_backs +% 1 } else { @header.look_backs }
+  @change_header(Header { ..@header, max_attempts: limit, look_backs })
 }
 
 // Adds all of the tasks or none, and returns their positions once they're durable.

@@ -138,7 +138,7 @@ pub fn Queue.give_up(edit self, id: Position) -> Status {
     if task.has_attempts_left(turn.header.max_attempts)
         and next_attempt_at(turn, task, turn.now) is some(time) {
       // This only happens if the clock has been set back since the handout.
-      if task.timer is :until(saved) and time < saved { turn.announce_retry([id]) }
+      if task.timer is :until(saved) and time < saved { turn.ask_to_look_back([id]) }
       task.delay_until(time)
       turn.save(task)
       turn.commit()

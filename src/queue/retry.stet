@@ -17,7 +17,7 @@ pub fn Queue.retry(self, id: Position) {
   }
 
   // Workers have been told before the task changes, and the change is on the disk when it returns.
-  claim before Turn.save(_, task) { task.is_done or was_announced(task) }
+  claim before Turn.save(_, task) { task.is_done or were_workers_told_of(task) }
   claim if succeeds {
     any Turn.save(_, task) returned _ { not task.is_done }
   }
@@ -50,7 +50,7 @@ pub fn Queue.retry_all(self) -> Retried {
   }
 
   // Workers have been told before a task changes, and each that's named is changed on the disk.
-  claim before Turn.save(_, task) { was_announced(task) }
+  claim before Turn.save(_, task) { were_workers_told_of(task) }
   claim if succeeds {
     every id in result.ids {
       any Turn.save(_, task) returned _ { task.position == id }
@@ -81,7 +81,7 @@ fn failed_tasks(survey: Survey) -> List<Task> {
 
 fn make_waiting(edit turn: Turn, chosen: [Task]) {
   // This comes first, so that a kill can't leave a waiting task that no worker will look for.
-  if not chosen.is_empty() { turn.announce_retry(chosen.map(task => task.position)) }
+  if not chosen.is_empty() { turn.ask_to_look_back(chosen.map(task => task.position)) }
 
   for found in chosen {
     var task = copy found

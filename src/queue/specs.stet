@@ -47,8 +47,8 @@ spec fn is_retry(turn: Turn, found: Task, saved: Task) -> Bool {
     and saved.is_due(schedule.at_once)
 }
 
-spec fn was_announced(task: Task) -> Bool {
-  any Turn.announce_retry(_, ids) returned _ { ids.has(task.position) }
+spec fn were_workers_told_of(task: Task) -> Bool {
+  any Turn.ask_to_look_back(_, ids) returned _ { ids.has(task.position) }
 }
 
 // A task that was set aside has gained its mark, and one that was done is as it was.
