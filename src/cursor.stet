@@ -1,7 +1,8 @@
-// Finds the oldest waiting task without reading the whole queue each time. All of this can be
+// Finds the oldest waiting task without reading the whole queue each time. It goes through the file
+// once, which is a pass, and remembers the tasks that it has to come back to. All of this can be
 // worked out again from the file, so none of it is saved.
 import sorted { SortedSet }
-import ./block { start_of }
+import ./block { Block, start_of }
 import ./cell { cell_size }
 import ./header { first_position }
 import ./sector { sector_size }
@@ -13,18 +14,18 @@ import ./task { Position, Task }
 const max_held = 1000
 
 pub type Cursor {
-  frontier: Size = first_position,  // Nothing from here on has been looked at in this pass.
-  checked: Size = first_position,   // An earlier pass has looked for damage up to here.
+  frontier: Size = first_position,          // This pass hasn't looked at anything from here on.
+  earlier_frontier: Size = first_position,  // the farthest that any earlier pass got
 
-  // The earlier ones that may be waiting again.
+  // The tasks behind the frontier that may be waiting again.
   passed: SortedSet<Position> = SortedSet(),
 
-  // The earlier ones that can't be waiting before a time, soonest first. They aren't read again
-  // until then, so whoever makes a task's time earlier has to call `Turn.ask_to_look_back`. Its
-  // entry here then stays, and only costs a needless read.
+  // Those that can't be waiting before a time, soonest first. They aren't read again until then, so
+  // whoever makes a task's time earlier has to call `Turn.ask_to_look_back`. Its entry here then
+  // stays, and only costs a needless read.
   delayed: SortedSet<(Moment, Position)> = SortedSet(),
 
-  held: Map<Position, Task> = Map(),  // the ones that this process has leased
+  held: Map<Position, Task> = Map(),  // the tasks that this process has leased
   look_backs: u32 = 0,                // the header's count, when this last caught up
   logged: Set<Position> = Set(),      // the damaged sectors that have been logged in this pass
 }
@@ -83,7 +84,7 @@ fn Cursor.catch_up(edit self, turn: Turn) {
       if id < @frontier { _ = @passed.add(id) }
     }
   } else {
-    self = Cursor { held: @held, checked: max(@checked, @frontier) }
+    self = Cursor { held: @held, earlier_frontier: max(@earlier_frontier, @frontier) }
   }
 
   @look_backs = turn.header.look_backs
@@ -100,27 +101,36 @@ fn Cursor.lease_passed(edit self, turn: Turn) -> Task? {
   none
 }
 
+// Searches on from the frontier.
 fn Cursor.lease_new(edit self, turn: Turn) -> Task? {
   while turn.next_block(@frontier) is some(block) {
     for task in block.tasks {
       if task.position < @frontier { continue }
-      for at in block.damage {
-        if at <= task.position { @log_damage(at) }
-      }
 
       // The rest of the task may have damage in it, so the search doesn't jump to its end.
-      @frontier = task.position + cell_size
+      @advance(block, to: task.position + cell_size)
       if not @holds(task.position) and @lease_or_remember(turn, task) { return task }
     }
 
-    for at in block.damage { @log_damage(at) }
-    @frontier = max(@frontier, block.at + block.size)
-
-    // The middle of a large task is only searched for damage once.
-    @frontier = max(@frontier, min(block.next_start(), start_of(@checked)))
+    @advance(block, to: @next_after(block))
   }
 
   none
+}
+
+// Moves the frontier on, and logs the damage in this block that's then behind it.
+fn Cursor.advance(edit self, block: Block, to: Size) {
+  for at in block.damage {
+    if at < to { @log_damage(at) }
+  }
+
+  @frontier = max(@frontier, to)
+}
+
+// Where the search goes on after this block. The middle of a large task is only read to find
+// damage, so it's skipped as far as an earlier pass has done that.
+fn Cursor.next_after(self, block: Block) -> Size {
+  max(block.at + block.size, min(block.next_start(), start_of(@earlier_frontier)))
 }
 
 // Leases the task if it's waiting. If it may be later, this remembers when to look at it again.
