@@ -86,6 +86,8 @@ claim never uses files except [
 
 // A durable work queue in one file, which gives the space of finished tasks back to the disk.
 data Options { file: cli.File, command: Command }
+  where not command.has_lines_and_tasks(), "--lines is for standard input",
+    not command.is_unclear_retry(), "retry takes either an id or --all"
 
 type Command =
   | create(Create)  // make an empty queue
@@ -100,6 +102,14 @@ type Command =
   // print each unfinished task's id, status, attempts and size, and its time if it's delayed
   | list
   | show(id: Position)  // print an unfinished task
+
+fn Command.has_lines_and_tasks(self) -> Bool {
+  self is :add(tasks, Add { lines: true, .. }) and not tasks.is_empty()
+}
+
+fn Command.is_unclear_retry(self) -> Bool {
+  self is :retry(id, Retry { all }) and all == (id is not none)
+}
 
 // A limit on attempts as the user writes it. Read as a plain MaxAttempts, a number that doesn't fit
 // in a byte would be refused with a byte's range.
@@ -265,14 +275,6 @@ fn main() -> u8 {
   claim if result == 0 { run returned _ or cli.report called }
 
   options = cli.read<Options>("shrinkq") catch e { return cli.report(e) }
-  if options.command is :add(tasks, Add { lines: true, .. }) and not tasks.is_empty() {
-    return cli.report(cli.invalid("shrinkq", "--lines is for standard input"))
-  }
-
-  if options.command is :retry(id, Retry { all }) and all == (id is not none) {
-    return cli.report(cli.invalid("shrinkq", "retry takes either an id or --all"))
-  }
-
   run(options.file.path(), options.command) catch failure {
     file = options.file.text()
     message = match failure {

@@ -81,6 +81,22 @@ test "mistakes are refused" {
   })
 }
 
+test "options that don't go together are refused with the reason" {
+  with_queue(() => {
+    (arguments, reason) = each(
+      ("add --lines one", "--lines is for standard input"),
+      ("add --delay 0 --at 2099-01-01T00:00:00Z", "--delay can't be used with --at"),
+      ("add --lines --delay 0 --at 2099-01-01T00:00:00Z one", "--delay can't be used with --at"),
+      ("work --drain --until-empty job", "--drain can't be used with --until-empty"),
+      ("retry", "retry takes either an id or --all"),
+      ("retry --all 4096", "retry takes either an id or --all"),
+    )
+
+    expect run_command("q {arguments}")
+      == CommandResult { exit_code: 2, stderr: "shrinkq: {reason} (see --help)\n" }
+  })
+}
+
 test "damage is reported, and the other tasks are still listed" {
   with_queue(() => {
     _ = run_command("q add {"x".repeat(496)} two")
