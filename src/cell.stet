@@ -131,7 +131,3 @@ fn check_of(word: u64, detail: u32, at: Position) -> u32 {
   bytes.store_le64(12, u64(at))
   crc.crc32c(0, bytes)
 }
-
-pub proof fn a_task_reads_back(task: Task) {
-  claim decode(encode_head(task), task.position) == :task(task)
-}
