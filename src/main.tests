@@ -27,9 +27,10 @@ FakeOutput is Output {
 
 with scenarios, Holes = FakeHoles.new(), Input = FakeInput {}, Output = FakeOutput {}
 
-fn with_queue(scene: fn()) {
+// Creates the queue q with these options, and then plays the scene.
+fn with_queue(options: Str = "", scene: fn()) {
   scenarios.run(main, autostart: false, () => {
-    expect run_command("q create") == CommandResult {}
+    expect run_command("q create {options}") == CommandResult {}
     scene()
   })
 }
@@ -38,6 +39,17 @@ fn prints(stdout: Str) -> CommandResult { CommandResult { stdout } }
 
 fn refuses(message: Str) -> CommandResult {
   CommandResult { exit_code: 1, stderr: "shrinkq: {message}\n" }
+}
+
+// How a command ends that has printed what it could of a damaged queue.
+fn reports_damage(sector: Size, stdout: Str = "") -> CommandResult {
+  message = "q: tasks may have been lost in the damaged sectors at [{sector}]"
+  CommandResult { ..refuses(message), stdout }
+}
+
+// What a worker or a session logs as it goes past damage.
+fn damage_warning(sector: Size) -> Text {
+  "shrinkq: tasks may have been lost in the damaged sector at {sector}\n"
 }
 
 fn flip_byte(at: Size) {
@@ -101,10 +113,7 @@ test "damage is reported, and the other tasks are still listed" {
   with_queue(() => {
     _ = run_command("q add {"x".repeat(496)} two")
     flip_byte(4098)
-    expect run_command("q list") == CommandResult {
-      ..refuses("q: tasks may have been lost in the damaged sectors at [4096]"),
-      stdout: "4608 waiting 0 3\n",
-    }
+    expect run_command("q list") == reports_damage(4096, stdout: "4608 waiting 0 3\n")
 
     flip_byte(4625)
     expect run_command("q show {each(4096, 4608)}") == refuses("it's damaged")
@@ -412,8 +421,7 @@ test "the queue goes on past a damaged cell, and keeps its block" {
     expect run_command("q add", input: "x".repeat(9000)) == prints("4608\n")
     expect run_command("q session", input: "take\ndone 4608\ntake\n").stdout
       == "task 4608 1 9000\n{"x".repeat(9000)}\ndone\nempty\n"
-    expect run_command("q session", input: "take\n").stderr
-      == "shrinkq: tasks may have been lost in the damaged sector at 4096\n"
+    expect run_command("q session", input: "take\n").stderr == damage_warning(4096)
 
     flip_byte(4098)
     expect run_command("q show 4096") == prints("one")
@@ -427,10 +435,9 @@ test "a large task whose first sector is zeroed is reported, and the rest of it 
     zero_sector(4096)
     damaged = read_file_bytes("q")
 
-    report = refuses("q: tasks may have been lost in the damaged sectors at [4096]")
-    expect run_command("q list") == report
+    expect run_command("q list") == reports_damage(4096)
     status = run_command("q status")
-    expect status == CommandResult { ..report, stdout: status.stdout }
+    expect status == reports_damage(4096, stdout: status.stdout)
     expect status.stdout.starts_with("waiting 0\nrunning 0\ndelayed 0\naside 0\n")
 
     for command in ["show", "retry", "done"] {
@@ -438,9 +445,7 @@ test "a large task whose first sector is zeroed is reported, and the rest of it 
     }
 
     expect session_with(["done 4096"]) == ["error it's damaged"]
-    expect run_command("q work --until-empty job") == CommandResult {
-      stderr: "shrinkq: tasks may have been lost in the damaged sector at 4096\n",
-    }
+    expect run_command("q work --until-empty job") == CommandResult { stderr: damage_warning(4096) }
 
     expect read_file_bytes("q") == damaged
   })
@@ -454,18 +459,15 @@ test "the first worker to go past a damaged sector logs it" {
     bytes[4608..5120].fill('?')
     write_file("q", bytes)
 
-    expect run_command("q work --until-empty job") == CommandResult {
-      stderr: "shrinkq: tasks may have been lost in the damaged sector at 4608\n",
-    }
+    expect run_command("q work --until-empty job") == CommandResult { stderr: damage_warning(4608) }
 
     expect Exec.calls.size == 284
   })
 }
 
 test "damage ahead of a running worker is logged, and later tasks are added and run as usual" {
-  scenarios.run(main, autostart: false, () => {
+  with_queue("--max-attempts 2", () => {
     Exec.register("job", Script { steps: [:sleep(10s)] })
-    _ = run_command("q create --max-attempts 2")
     expect run_command("q add {"a".repeat(496)} {"b".repeat(496)} last")
       == prints("4096\n4608\n5120\n")
 
@@ -473,7 +475,7 @@ test "damage ahead of a running worker is logged, and later tasks are added and 
     _ = tasks.sleep(1s)
     zero_sector(4608)
     expect process.wait_for_exit(1m) == 0 and Exec.calls.size == 2
-    expect process.stderr() == "shrinkq: tasks may have been lost in the damaged sector at 4608\n"
+    expect process.stderr() == damage_warning(4608)
     for command in ["show", "done"] {
       expect run_command("q {command} 4608") == refuses("it's damaged")
     }
@@ -481,10 +483,7 @@ test "damage ahead of a running worker is logged, and later tasks are added and 
     expect run_command("q add one two") == prints("5152\n5184\n")
     Exec.register("failing", Script { code: 141 })
     expect run_command("q work --until-empty failing").exit_code == 0
-    expect run_command("q list") == CommandResult {
-      ..refuses("q: tasks may have been lost in the damaged sectors at [4608]"),
-      stdout: "5152 aside 2 3\n5184 aside 2 3\n",
-    }
+    expect run_command("q list") == reports_damage(4608, stdout: "5152 aside 2 3\n5184 aside 2 3\n")
   })
 }
 
@@ -631,9 +630,8 @@ test "a draining worker waits for a delayed task, and exits once the others are 
 }
 
 test "the wait doubles with each failure, and the last attempt sets the task aside at once" {
-  scenarios.run(main, autostart: false, () => {
+  with_queue("--retry-delay 60", () => {
     move_clock_to_2099()
-    _ = run_command("q create --retry-delay 60")
     expect run_command("q add one") == prints("4096\n")
     expect session_with(["take", "fail 4096", "take"])
       == ["task 4096 1 3", "one", "delayed", "empty"]
@@ -650,10 +648,9 @@ test "the wait doubles with each failure, and the last attempt sets the task asi
 }
 
 test "the wait counts from the failure, or from the handout if the worker was killed" {
-  scenarios.run(main, autostart: false, () => {
+  with_queue("--retry-delay 60", () => {
     move_clock_to_2099()
     Exec.register("job", Script { steps: [:sleep(10s)], code: 7 })
-    _ = run_command("q create --retry-delay 60")
     _ = run_command("q add one")
     process = start_command("q work --until-empty job")
     _ = tasks.sleep(5s)
@@ -668,8 +665,7 @@ test "the wait counts from the failure, or from the handout if the worker was ki
 }
 
 test "a task for later is retried by its id, and after a failure by --all" {
-  scenarios.run(main, autostart: false, () => {
-    expect run_command("q create --max-attempts 2 --retry-delay 3600") == prints("")
+  with_queue("--max-attempts 2 --retry-delay 3600", () => {
     expect run_command("q add --at 2099-01-01T00:00:00Z poison") == prints("4096\n")
     expect run_command("q retry --all") == prints("")
     expect run_command("q list") == prints("4096 delayed 0 6 2099-01-01T00:00:00Z\n")
@@ -686,15 +682,11 @@ test "a task for later is retried by its id, and after a failure by --all" {
 }
 
 test "retry --all does what it can in a damaged queue, and names the sector" {
-  scenarios.run(main, autostart: false, () => {
-    _ = run_command("q create --max-attempts 1")
+  with_queue("--max-attempts 1", () => {
     _ = run_command("q add {"a".repeat(496)} {"b".repeat(496)} last")
     _ = session_with(["take", "take", "take"])
     zero_sector(4608)
-    expect run_command("q retry --all") == CommandResult {
-      ..refuses("q: tasks may have been lost in the damaged sectors at [4608]"),
-      stdout: "4096\n5120\n",
-    }
+    expect run_command("q retry --all") == reports_damage(4608, stdout: "4096\n5120\n")
 
     expect run_command("q list").stdout == "4096 waiting 0 496\n5120 waiting 0 4\n"
   })
@@ -706,15 +698,12 @@ test "a task whose time is damaged is reported and set aside, until it's retried
     _ = run_command("q add two")
     flip_byte(each(4112, 4118, 4120, 4127))
 
-    report = refuses("q: tasks may have been lost in the damaged sectors at [4096]")
-    expect run_command("q retry --all") == report
+    expect run_command("q retry --all") == reports_damage(4096)
     expect run_command("q list")
-      == CommandResult { ..report, stdout: "4096 aside 0 3\n4144 waiting 0 3\n" }
+      == reports_damage(4096, stdout: "4096 aside 0 3\n4144 waiting 0 3\n")
     expect run_command("q show 4096") == prints("one")
-    expect run_command("q session", input: "take\ndone 4144\ntake\n") == CommandResult {
-      stdout: "task 4144 1 3\ntwo\ndone\nempty\n",
-      stderr: "shrinkq: tasks may have been lost in the damaged sector at 4096\n",
-    }
+    expect run_command("q session", input: "take\ndone 4144\ntake\n")
+      == CommandResult { stdout: "task 4144 1 3\ntwo\ndone\nempty\n", stderr: damage_warning(4096) }
 
     expect run_command("q retry 4096") == prints("")
     expect run_command("q list") == prints("4096 waiting 0 3\n")
@@ -723,8 +712,7 @@ test "a task whose time is damaged is reported and set aside, until it's retried
 
 test "retry --all and another command at once act as if one ran after the other" {
   set_time_limit(120s)
-  scenarios.run(main, autostart: false, () => {
-    _ = run_command("q create --max-attempts 1")
+  with_queue("--max-attempts 1", () => {
     _ = run_command("q add one two")
     _ = session_with(["take", "take"])
     check_concurrent(
@@ -735,8 +723,7 @@ test "retry --all and another command at once act as if one ran after the other"
 }
 
 test "the limit is raised, lowered and printed" {
-  scenarios.run(main, autostart: false, () => {
-    expect run_command("q create --max-attempts 2") == prints("")
+  with_queue("--max-attempts 2", () => {
     expect run_command("q add apple cherry") == prints("4096\n4128\n")
     expect run_command("q limit 4") == prints("")
     expect session_with(["take", "fail 4096", "take", "fail 4096", "take", "fail 4096"]) == [
@@ -824,17 +811,13 @@ test "the limit can be raised in a damaged queue, and a damaged payload stays se
     flip_byte(4625)
     expect session_with(["take"]) == ["empty"]
     expect run_command("q limit 10") == prints("")
-    expect run_command("q list") == CommandResult {
-      ..refuses("q: tasks may have been lost in the damaged sectors at [4096]"),
-      stdout: "4608 aside 3 3\n",
-    }
+    expect run_command("q list") == reports_damage(4096, stdout: "4608 aside 3 3\n")
   })
 }
 
 test "limit and another command at once act as if one ran after the other" {
   set_time_limit(120s)
-  scenarios.run(main, autostart: false, () => {
-    _ = run_command("q create --max-attempts 1")
+  with_queue("--max-attempts 1", () => {
     _ = run_command("q add one two")
     _ = session_with(["take", "take"])
     check_concurrent(
