@@ -745,19 +745,11 @@ test "the limit can be anything from 1 to 255, even what it is already" {
   })
 }
 
-test "a wrong limit changes nothing" {
+test "a limit that isn't one whole number changes nothing" {
   with_queue(() => {
     before = read_file_bytes("q")
-    outcome = run_command("q limit {each("0", "256", "-1", "1.5", "ten", "4 5", "4 4")}")
+    outcome = run_command("q limit {each("1.5", "ten", "4 5", "4 4")}")
     expect outcome.exit_code == 2 and outcome.stdout == "" and read_file_bytes("q") == before
-  })
-}
-
-test "a limit that's out of range is refused with the right range" {
-  with_queue(() => {
-    command = each("q limit", "other create --max-attempts")
-    outcome = run_command("{command} {each(-1, 0, 256)}")
-    expect outcome.exit_code == 2 and outcome.stdout == "" and outcome.stderr.contains("1 to 255")
   })
 }
 
@@ -765,14 +757,17 @@ test "any whole number is either taken as the limit, or refused with the range t
   drawn: i128,
 ) {
   with_queue(() => {
-    number = each(drawn, drawn % 300, i128.max_value(), i128.min_value())
+    before = read_file_bytes("q")
+    number = each(drawn, drawn % 300, -1, 0, 256, i128.max_value(), i128.min_value())
     (file, command) = each(("q", "limit"), ("other", "create --max-attempts"))
     outcome = run_command("{file} {command} {number}")
     if 1 <= number <= 255 {
       expect outcome == prints("") and run_command("{file} limit") == prints("{number}\n")
     } else {
-      expect outcome.exit_code == 2 and outcome.stderr.contains(" 1 to 255 ")
-      expect run_command("q limit") == prints("3\n") and read_file_bytes("other") is none
+      expect outcome.exit_code == 2 and outcome.stdout == ""
+      expect outcome.stderr.contains(" 1 to 255 ")
+      expect read_file_bytes("q") == before and read_file_bytes("other") is none
+      expect run_command("q limit") == prints("3\n")
     }
   })
 }
