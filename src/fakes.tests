@@ -1,9 +1,13 @@
-// Holes for a simulated disk, which has none of its own. The queue's file has to be named q.
+// Fakes for the ports that the C code provides.
 import glue
 import io
 import sim
 import ./holes { Descriptor, Holes }
+import ./input { Input }
+import ./output { Output }
 
+// Holes for a simulated disk, which has none of its own. The queue's file has to be named q.
+//
 // A punch is an ordinary write of zeros, so a power cut may lose it or keep any of its sectors.
 pub shared type FakeHoles { pub can_punch: Bool = true }
 
@@ -40,4 +44,22 @@ fn first_data(from: Size) -> Size? {
   }
 
   none
+}
+
+// test/work.sh checks what real programs read.
+pub shared type FakeInput {}
+
+pub fn FakeInput.new() -> FakeInput { FakeInput {} }
+
+pub FakeInput is Input {
+  fn set(self, _contents: [u8]) fails glue.LibraryError {}
+}
+
+// test/closed_output.py tries real pipes and sockets.
+pub shared type FakeOutput {}
+
+pub fn FakeOutput.new() -> FakeOutput { FakeOutput {} }
+
+pub FakeOutput is Output {
+  fn has_lost_reader(self) -> Bool { false }
 }
