@@ -1,6 +1,7 @@
 // What a worker reads as it searches a queue, and what it logs if that's damaged.
 import system { FakeDisk, FakeLog }
 import tasks
+import ./overwrite { overwrite_sector }
 import ./fakes { FakeHoles }
 import ./header
 import ./holes { Holes }
@@ -11,11 +12,6 @@ with Fs, Disk, FileInfo, FileControl = FakeDisk.new(), Holes = FakeHoles.new(), 
 fn logged_sectors() -> List<Int> {
   prefix = "shrinkq: tasks may have been lost in the damaged sector at "
   Log.lines.filter_map(line => (try line.strip_prefix(prefix)).to_int())
-}
-
-fn overwrite_sector(at: Size, byte: u8) {
-  end = min(at + 512, Fs.files["q"].size)
-  Fs.files["q"][at..end].fill(byte)
 }
 
 table Length | bytes: Size {
@@ -56,7 +52,7 @@ fn Pass.apply(edit self, step: Step) {
 
       // A hole has no sectors to damage, and an eighth sector of zeros could make one.
       if @damaged.size == 7 or Fs.files["q"][at] == 0 { return }
-      overwrite_sector(at, if is_zeroed { 0 } else { '?' })
+      overwrite_sector(edit Fs.files["q"], at, if is_zeroed { 0 } else { '?' })
       _ = @damaged.add(at)
       if at >= @reached { _ = @owed.add(at) }
     }
@@ -98,7 +94,8 @@ test "a worker logs a sector that's damaged behind it, if it looks there for tas
   for _ in 0..2 { _ = other.take_next() }
   for _ in 0..2 { _ = worker.take_next() }
 
-  overwrite_sector(4096, each(0, '?'))
+  byte: u8 = each(0, '?')
+  overwrite_sector(edit Fs.files["q"], 4096, byte)
   expect worker.take_next()?.id == ids[4] and logged_sectors() == [4096]
 }
 

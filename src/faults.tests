@@ -1,6 +1,7 @@
 // Interrupts a worker at each of its changes to the disk, lets a second one carry on from whatever
 // is left, and cuts the power. What they were told along the way has to stay true.
 import system { FakeDisk, FakeLog }
+import ./overwrite { overwrite_sector }
 import ./fakes { FakeHoles }
 import ./holes { Holes }
 import ./queue { Queue }
@@ -261,7 +262,7 @@ fn survives_zeros(edit promises: Promises, from: Size, count: Size) {
   first = from - from % 512
   for at in first..min(first + count * 512, size) by 512 {
     if not is_whole_block_of_zeros(Fs.files["q"], at) { lost.push(at) }
-    Fs.files["q"][at..min(at + 512, size)].fill(0)
+    overwrite_sector(edit Fs.files["q"], at)
   }
 
   damaged = copy Fs.files["q"]

@@ -2,15 +2,36 @@
 import exec { Script }
 import tasks
 import server/scenarios { CommandResult, read_file_bytes, run_command, start_command, write_file }
+import ../overwrite { overwrite_sector }
 import ../fakes { FakeHoles, FakeInput, FakeOutput }
 import ../holes { Holes }
 import ../input { Input }
 import ../output { Output }
-import ./helpers {
-  damage_warning, flip_byte, prints, refuses, reports_damage, session_with, with_queue, zero_sector,
-}
+import ./helpers { prints, refuses, session_with, with_queue }
 
 with scenarios, Holes = FakeHoles.new(), Input = FakeInput.new(), Output = FakeOutput.new()
+
+// How a command ends that has printed what it could of a damaged queue.
+fn reports_damage(sector: Size, stdout: Str = "") -> CommandResult {
+  message = "q: tasks may have been lost in the damaged sectors at [{sector}]"
+  CommandResult { ..refuses(message), stdout }
+}
+
+// What a worker or a session logs as it goes past damage.
+fn damage_warning(sector: Size) -> Text {
+  "shrinkq: tasks may have been lost in the damaged sector at {sector}\n"
+}
+
+// Changes the queue's file behind the program's back.
+fn edit_queue(change: fn(edit [u8])) {
+  var bytes = read_file_bytes("q") else panic("the queue was created")
+  change(edit bytes)
+  write_file("q", bytes)
+}
+
+fn flip_byte(at: Size) { edit_queue((edit file) => file[at] ^= 1) }
+
+fn zero_sector(at: Size) { edit_queue((edit file) => overwrite_sector(edit file, at)) }
 
 test "damage is reported, and the other tasks are still listed" {
   with_queue(() => {
@@ -77,9 +98,7 @@ test "the first worker to go past a damaged sector logs it" {
   with_queue(() => {
     Exec.register("job", Script {})
     _ = run_command("q add --lines", input: List.filled_by(300, i => "{i + 1}\n").join(""))
-    var bytes = read_file_bytes("q") else panic("the queue was created")
-    bytes[4608..5120].fill('?')
-    write_file("q", bytes)
+    edit_queue((edit file) => overwrite_sector(edit file, 4608, '?'))
 
     expect run_command("q work --until-empty job") == CommandResult { stderr: damage_warning(4608) }
 
