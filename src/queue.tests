@@ -19,6 +19,14 @@ fn Queue.next(edit self) -> Text {
   "{handout.payload.utf8_lossy()} {handout.attempt}"
 }
 
+// Takes the oldest waiting task and fails it, again and again.
+fn Queue.fail_next(edit self, times: Int) {
+  for _ in 0..times {
+    handout = @take_next() else panic("a task is waiting")
+    _ = @give_up(handout.id)
+  }
+}
+
 fn Queue.statuses(self) -> List<Status> { @survey().unfinished.map(entry => entry.status) }
 
 test "tasks are handed out in order, and finished in any order" {
@@ -149,10 +157,7 @@ test "a worker that has found the queue empty sees later tasks" {
 
 test "a running worker finds a retried task in its old place" {
   var worker = queue_of(["a", "b", "c"])
-  for _ in 0..3 {
-    _ = worker.give_up((worker.take_next() else panic("a is waiting")).id)
-  }
-
+  worker.fail_next(times: 3)
   expect worker.next() == "b 1"
 
   open("q").retry(4096)
@@ -162,10 +167,7 @@ test "a running worker finds a retried task in its old place" {
 test "a task that's waiting, running or done can't be retried" {
   var worker = queue_of(["a"])
   expect open("q").retry(4096) fails Refusal.not_set_aside
-  for _ in 0..2 {
-    _ = worker.give_up((worker.take_next() else panic("a is waiting")).id)
-  }
-
+  worker.fail_next(times: 2)
   expect worker.next() == "a 3"
   expect open("q").retry(4096) fails Refusal.not_set_aside
   worker.finish(4096)
@@ -176,10 +178,7 @@ test "retried tasks go before a newer one that fails meanwhile" {
   store.create("q", 2)
   var worker = open("q")
   _ = worker.add(["a", "b", "c"])
-  for _ in 0..4 {
-    _ = worker.give_up((worker.take_next() else panic("a or b is waiting")).id)
-  }
-
+  worker.fail_next(times: 4)
   expect worker.next() == "c 1"
 
   for id in [4096, 4128] { open("q").retry(id) }
@@ -190,10 +189,7 @@ test "retried tasks go before a newer one that fails meanwhile" {
 
 test "a retried task goes before a newer one that had already failed" {
   var worker = queue_of(["a", "b"])
-  for _ in 0..4 {
-    _ = worker.give_up((worker.take_next() else panic("a or b is waiting")).id)
-  }
-
+  worker.fail_next(times: 4)
   open("q").retry(4096)
   expect [worker.next(), worker.next(), worker.next()] == ["a 1", "b 2", "empty"]
 }
@@ -321,10 +317,7 @@ test "a last attempt saves its wait too" with Clock = FakeClock { frozen: true }
 test "a higher limit gives a waiting task more attempts, but one that's set aside stays so" {
   var worker = queue_of(["a", "b".repeat(9000), "c"])
   ids = worker.survey().unfinished.map(entry => entry.task.position)
-  for _ in 0..8 {
-    _ = worker.give_up((worker.take_next() else panic("a task is waiting")).id)
-  }
-
+  worker.fail_next(times: 8)
   open("q").set_limit(10)
   expect worker.statuses() == [:set_aside, :set_aside, :waiting]
   for attempt in 3..=10 {
