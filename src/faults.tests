@@ -3,6 +3,7 @@
 import system { FakeDisk, FakeLog }
 import ./overwrite { overwrite_sector }
 import ./fakes { FakeHoles }
+import ./faults/interrupt { Fault, interrupt, interrupt_after }
 import ./holes { Holes }
 import ./queue { Queue }
 import ./store
@@ -72,21 +73,13 @@ fn Promises.verify(self) {
   }
 }
 
-// One round of work makes fewer changes than this, which the last test checks.
-const most_changes = 60
+// One round of work makes fewer changes than this, which a test below checks.
+const most_work_changes = 60
 
-type Fault = power_cut | failed_change
-
-fn survives(fault: Fault, after_changes: Int, seed: Int) {
+fn survives(fault: Fault, seed: Int) {
   store.create("q", max_attempts)
   var promises = Promises {}
-  match fault {
-    :power_cut => Disk.power_loss_after = after_changes
-    :failed_change => Fs.failing_changes = [after_changes]
-  }
-
-  promises.work() catch _ {}
-  Fs.failing_changes = []
+  _ = interrupt(fault, most_work_changes, () => promises.work())
   if fault == :power_cut { Disk.restart(seed) }
 
   // This sweep trusts what it reads, even if that's only in the cache.
@@ -99,25 +92,17 @@ fn survives(fault: Fault, after_changes: Int, seed: Int) {
   promises.verify()
 }
 
-test "no promise is broken by a power cut at any point" {
-  survives(:power_cut, each(0..most_changes), seed: each(0..6))
-}
+test "no promise is broken by a power cut at any point" { survives(:power_cut, seed: each(0..6)) }
 
 test "no promise is broken by a write or a sync that fails, and a power cut after it" {
-  survives(:failed_change, each(0..most_changes), seed: each(0..6))
+  survives(:failed_change, seed: each(0..6))
 }
 
 test "no promise is broken by several faults in a row" (faults: [(Fault, u8, u8); 5]) {
   store.create("q", max_attempts)
   var promises = Promises {}
   for (fault, pick, seed) in faults {
-    match fault {
-      :power_cut => Disk.power_loss_after = Int(pick) % most_changes
-      :failed_change => Fs.failing_changes = [Int(pick) % most_changes]
-    }
-
-    promises.work() catch _ {}
-    Fs.failing_changes = []
+    _ = interrupt_after(Int(pick) % most_work_changes, fault, () => promises.work())
     if fault == :power_cut { Disk.restart(seed) }
     promises.verify()
   }
@@ -131,7 +116,7 @@ test "the faults reach to the end of the work" {
   changes_before = Fs.changes_tried
   var promises = Promises {}
   promises.work()
-  expect Fs.changes_tried - changes_before < most_changes
+  expect Fs.changes_tried - changes_before < most_work_changes
 }
 
 // Returns a running worker that has gone past the queue's one task, which is set aside.
@@ -148,21 +133,12 @@ fn statuses() -> List<Status> {
   queue.open("q").survey().unfinished.map(entry => entry.status)
 }
 
-fn confirms_retry() -> Bool {
-  queue.open("q").retry(4096) catch _ { return false }
-  true
-}
-
 // A retry makes no more changes than this, which the next two tests check.
 const most_retry_changes = 9
 
 test "a retry that was confirmed survives a power cut" {
   _ = worker_past_a_task_set_aside()
-  after_changes = each(0..=most_retry_changes)
-  Disk.power_loss_after = after_changes
-  is_confirmed = confirms_retry()
-  expect is_confirmed or after_changes < most_retry_changes
-
+  is_confirmed = interrupt(:power_cut, most_retry_changes, () => queue.open("q").retry(4096))
   Disk.restart(each(0..6))
   expect statuses() == [:waiting] or (statuses() == [:set_aside] and not is_confirmed)
   expect queue.open("q").payload(4096) == "poison".bytes
@@ -170,11 +146,7 @@ test "a retry that was confirmed survives a power cut" {
 
 test "wherever a retry stops, a running worker finds the task if it's waiting" {
   var worker = worker_past_a_task_set_aside()
-  after_changes = each(0..=most_retry_changes)
-  Fs.failing_changes = [after_changes]
-  expect confirms_retry() or after_changes < most_retry_changes
-
-  Fs.failing_changes = []
+  _ = interrupt(:failed_change, most_retry_changes, () => queue.open("q").retry(4096))
   is_waiting = statuses() == [:waiting]
   expect (worker.take_next() is not none) == is_waiting
 }
@@ -206,12 +178,9 @@ test "wherever finishing a task stops, it stays done once anyone has been told t
   _ = worker.add(["x".repeat(each(1, 9000))])
   _ = worker.take_next()
 
-  after_changes = each(0..=most_finish_changes)
-  Fs.failing_changes = [after_changes]
   changes_before = Fs.changes_tried
-  operator.finish(4096) catch _ {}
+  _ = interrupt(:failed_change, most_finish_changes, () => operator.finish(4096))
   expect Fs.changes_tried - changes_before <= most_finish_changes
-  Fs.failing_changes = []
 
   is_done = says_done(edit worker, each(Question.all))
   Disk.restart(0)

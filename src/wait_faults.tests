@@ -3,6 +3,7 @@
 import clock { FakeClock }
 import system { FakeDisk, FakeLog }
 import ./fakes { FakeHoles }
+import ./faults/interrupt { Fault, interrupt }
 import ./holes { Holes }
 import ./queue { Queue }
 import ./schedule
@@ -11,26 +12,6 @@ import ./task { MaxAttempts }
 
 with Fs, Disk, FileInfo, FileControl = FakeDisk.new(), Holes = FakeHoles.new(), Log = FakeLog.new()
 with Clock = FakeClock { frozen: true }
-
-type Fault = power_cut | failed_change
-
-// Each test's work makes fewer changes than this, which `interrupt` checks.
-const most_changes = 40
-
-// Runs `work` with a fault at each change in turn, and returns whether it got to its end.
-fn interrupt<E>(fault: Fault, work: fn() fails E) -> Bool {
-  after_changes = each(0..=most_changes)
-  match fault {
-    :power_cut => Disk.power_loss_after = after_changes
-    :failed_change => Fs.failing_changes = [after_changes]
-  }
-
-  var has_ended = true
-  work() catch _ { has_ended = false }
-  Fs.failing_changes = []
-  expect has_ended or after_changes < most_changes
-  has_ended
-}
 
 data Promise { payload: List<u8>, due_ms: Int }
 
