@@ -101,7 +101,7 @@ test "whatever fails, a task is either done or whole" {
     _ = run_command("q add --lines", input: "one\n{"x".repeat(9000)}\nthree\n")
     var reads: List<Text> = ["q show 4096", "q show 4128", "q show 13440"]
 
-    // `list` reports a torn punch as damage. faults.tests checks what it finds then.
+    // `list` reports a torn punch as damage. faults/work.tests checks what it finds then.
     Holes.can_punch = each(true, false)
     if not Holes.can_punch { reads.push("q list") }
     check_all_or_nothing("q done 4128", reads: reads)
