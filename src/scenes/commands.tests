@@ -1,4 +1,5 @@
 // Adding, finishing and retrying tasks by hand, and command lines that are wrong.
+import exec { Script }
 import server/scenarios {
   CommandResult, check_all_or_nothing, check_concurrent, read_file_bytes, run_command, write_file,
 }
@@ -21,6 +22,40 @@ test "tasks come from arguments, from lines or from all of the input" {
       "4208 waiting 0 4", "4240 waiting 0 9",
     ]
     expect run_command("q show 4240") == prints("five\nsix\n")
+  })
+}
+
+test "odd input makes tasks too, and they go through a session and a worker as usual" {
+  with_queue("--max-attempts 1", () => {
+    expect run_command("q add -- -h --lines") == prints("4096\n4128\n")
+    expect run_command("q add --lines", input: "one\r\n\ntw") == prints("4160\n4192\n4208\n")
+    expect run_command("q add", input: "") == prints("4240\n")
+
+    requests = "take\ntake\ndone 4128\ndone 4128\nfail 4160\nfail 4096\nskip\ndone 4160"
+    replies = [
+      "task 4096 1 2",
+      "-h",
+      "task 4128 1 7",
+      "--lines",
+      "done",
+      "done",
+      "error this worker doesn't hold it",
+      "aside",
+      "error expected take, done ID or fail ID",
+    ]
+    expect run_command("q session", input: requests) == prints("{replies.join("\n")}\n")
+    expect run_command("q limit 5") == prints("")
+
+    Exec.register("job", Script {})
+    for code in [0, 0, 1] { Exec.register_once("job", Script { code }) }
+    expect run_command("q work --until-empty job")
+      == CommandResult { stderr: "shrinkq: task 4208 exited with 1 on attempt 1\n" }
+
+    // A worker empties its input after each task.
+    inputs = Input.set.calls.map(call => call.args.contents.utf8_lossy())
+    expect inputs == ["one", "", "", "", "tw", "", "tw", "", "", ""]
+    expect run_command("q list") == prints("4096 aside 1 2\n")
+    expect run_command("q show 4096") == prints("-h")
   })
 }
 
