@@ -2,14 +2,13 @@
 """Times retries of $PROGRAM behind gigabytes of delayed tasks. Run it alone, in an empty folder."""
 import os
 import subprocess
+import sys
 import time
 
-PROGRAM = os.environ["PROGRAM"]
+sys.path.insert(0, os.path.join(os.path.dirname(__file__), "..", "test"))
+from helpers import PROGRAM, Queue, bytes_read
 
-
-def run(*arguments, input=b""):
-    return subprocess.run([PROGRAM, "q", *arguments], input=input, stdout=subprocess.PIPE,
-                          check=True).stdout.decode().split()
+queue = Queue()
 
 
 def within(seconds, what, action):
@@ -22,7 +21,7 @@ def within(seconds, what, action):
 
 def retry_each(ids):
     for id in ids:
-        run("retry", id)
+        queue.run("retry", id)
         time.sleep(0.1)
 
 
@@ -32,38 +31,37 @@ def wait_until_done(id):
 
 
 def wait_until_idle(workers):
-    def bytes_read(worker):
-        with open(f"/proc/{worker.pid}/io") as counters:
-            return int(counters.readline().split()[1])
-
     while min(map(bytes_read, workers)) < os.path.getsize("q"):
         time.sleep(0.1)
 
 
 for count, size in [(1000, 4_000_000), (100_000, 4000)]:
     print(f"behind {count} delayed tasks of {size} bytes")
-    run("create", "--max-attempts", "1")
-    aside = run("add", *["x"] * 100)
-    run("session", input=b"take\n" * 100)
+    queue.run("create", "--max-attempts", "1")
+    aside = queue.run("add", *["x"] * 100).split()
+    queue.run("session", input="take\n" * 100)
     for _ in range(20):
-        delayed = run("add", "--lines", "--delay", "86400", input=(b"x" * size + b"\n") * (count // 20))
+        lines = ("x" * size + "\n") * (count // 20)
+        delayed = queue.run("add", "--lines", "--delay", "86400", input=lines).split()
 
-    workers = [subprocess.Popen([PROGRAM, "q", "work", "true"]) for _ in range(4)]
+    workers = [queue.start("work", "true") for _ in range(4)]
     try:
         wait_until_idle(workers)
-        [due] = run("add", "--delay", "1", "due")
+        [due] = queue.run("add", "--delay", "1", "due").split()
         time.sleep(0.8)
         retry_each(aside[:1])
-        within(1, "an add after a retry", lambda: run("add", "new"))
+        within(1, "an add after a retry", lambda: queue.run("add", "new"))
         within(2, "a task that falls due", lambda: wait_until_done(due))
         within(10, "50 retries of tasks that are set aside", lambda: retry_each(aside[1:51]))
         within(10, "50 retries of delayed tasks", lambda: retry_each(delayed[-50:]))
         within(2, "the last of those", lambda: wait_until_done(delayed[-1]))
 
-        run("limit", "2")
+        queue.run("limit", "2")
         time.sleep(0.1)
-        within(2, "an add after a higher limit", lambda: run("add", "--delay", "86400", "new"))
-        assert run("status")[:8] == f"waiting 0 running 0 delayed {count - 49} aside 49".split()
+        within(2, "an add after a higher limit",
+               lambda: queue.run("add", "--delay", "86400", "new"))
+        totals = f"waiting 0\nrunning 0\ndelayed {count - 49}\naside 49\n"
+        assert queue.run("status").startswith(totals)
     finally:
         for worker in workers:
             worker.kill()

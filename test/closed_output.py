@@ -5,25 +5,16 @@ import os
 import socket
 import subprocess
 
-PROGRAM = os.environ["PROGRAM"]
+from helpers import PROGRAM, Queue
+
 REPORT = "shrinkq: this worker's output is closed: its reader has gone, so it takes no more tasks"
 
-
-def run(*arguments, input=""):
-    command = [PROGRAM, "q", *arguments]
-    return subprocess.run(command, input=input, stdout=subprocess.PIPE, text=True, check=True).stdout
+queue = Queue()
 
 
 def make_queue(size):
-    if os.path.exists("q"):
-        os.remove("q")
-    run("create")
-    run("add", "--lines", input="".join(f"{number}\n" for number in range(1, size + 1)))
-
-
-def states():
-    """Returns the status and the attempts of each unfinished task."""
-    return [" ".join(line.split()[1:3]) for line in run("list").splitlines()]
+    queue.create_anew()
+    queue.run("add", "--lines", input="".join(f"{number}\n" for number in range(1, size + 1)))
 
 
 # Each of these returns an output, and the end that reads it, if that's still open.
@@ -102,7 +93,7 @@ pipeline = 'set -o pipefail; "$PROGRAM" q work --until-empty awk 1 | head -1'
 ended = subprocess.run(["bash", "-c", pipeline], capture_output=True, text=True, timeout=60)
 assert (ended.returncode, ended.stdout) == (1, "1\n"), (ended.returncode, ended.stdout)
 assert ended.stderr.splitlines()[-1] == REPORT, ended.stderr
-oldest, *later = states()
+oldest, *later = queue.states()
 assert oldest == "waiting 1" and set(later) == {"waiting 0"}, (oldest, later)
 
 print("with no reader, one attempt fails at most, however it fails")
@@ -111,17 +102,19 @@ for output, stream, options in itertools.product(LOST, STREAMS, [["--until-empty
     printing = f"while echo hello >&{STREAMS[stream]}; do sleep 0.01; done"
     for job in [f"{printing}; exit 1", f"trap '' PIPE; {printing}; exit 7"]:
         ended = work(output, stream, job, options)
-        case = (output, stream, ended, states())
-        assert ended.returncode == 1 and states() == ["waiting 1", "waiting 0", "waiting 0"], case
+        case = (output, stream, ended, queue.states())
+        assert ended.returncode == 1, case
+        assert queue.states() == ["waiting 1", "waiting 0", "waiting 0"], case
         assert stream == "stderr" or ended.stderr.splitlines()[-1] == REPORT, case
 
 print("with no reader, tasks that succeed are done, until one fails without even printing")
 for stream in STREAMS:
-    assert work((closed, pipe), stream, "true").returncode == 0 and states() == []
+    assert work((closed, pipe), stream, "true").returncode == 0 and queue.states() == []
     assert work((closed, pipe), stream, '[ "$(cat)" != 2 ]').returncode == 1
-    assert states() == ["waiting 1", "waiting 0"]
+    assert queue.states() == ["waiting 1", "waiting 0"]
 
 print("with a reader, or with no pipe or socket, even SIGPIPE is an ordinary failure")
 for output, stream in itertools.product(NOT_LOST, STREAMS):
     ended = work(output, stream, '[ "$(cat)" != 2 ] || kill -PIPE $$')
-    assert ended.returncode == 0 and states() == ["aside 3"], (output, stream, ended, states())
+    states = queue.states()
+    assert ended.returncode == 0 and states == ["aside 3"], (output, stream, ended, states)

@@ -2,51 +2,38 @@
 """Runs a producer and several workers of $PROGRAM at once on a real file, and kills them at random."""
 import os
 import random
-import subprocess
 import threading
 from concurrent.futures import ThreadPoolExecutor
 
-PROGRAM = os.environ["PROGRAM"]
+from helpers import Queue, ask
+
 BATCHES, BATCH_SIZE, WORKERS = 40, 50, 3
 
+queue = Queue()
 lock = threading.Lock()
 attempts = {}  # the numbers of the attempts that each id was handed out with
 done = set()
 kills = 0
 
 
-def run(*arguments, input=b""):
-    command = [PROGRAM, "q", *arguments]
-    return subprocess.run(command, input=input, stdout=subprocess.PIPE, check=True).stdout
-
-
 def payload_of(number):
-    return (b"%d;" % number) * random.Random(number).choice([1, 5, 300, 3000])
+    return ("%d;" % number) * random.Random(number).choice([1, 5, 300, 3000])
 
 
 def produce():
     added = set()
     for batch in range(BATCHES):
         numbers = range(batch * BATCH_SIZE, (batch + 1) * BATCH_SIZE)
-        ids = run("add", "--lines", input=b"".join(payload_of(n) + b"\n" for n in numbers))
+        ids = queue.run("add", "--lines", input="".join(payload_of(n) + "\n" for n in numbers))
         added.update(int(id) for id in ids.split())
     return added
-
-
-def ask(session, request):
-    session.stdin.write(request.encode() + b"\n")
-    session.stdin.flush()
-    reply = session.stdout.readline()
-    if not reply.endswith(b"\n"):
-        raise EOFError
-    return reply.decode().split()
 
 
 def take(session):
     # A task that another worker finishes after this point may rightly be in the reply.
     with lock:
         done_before = set(done)
-    reply = ask(session, "take")
+    reply = ask(session, "take").split()
     if reply == ["empty"]:
         return None
 
@@ -54,7 +41,7 @@ def take(session):
     payload = session.stdout.read(size + 1)
     if len(payload) <= size:
         raise EOFError
-    assert payload[:-1] == payload_of(int(payload.split(b";")[0])), f"{id} has changed"
+    assert payload[:-1] == payload_of(int(payload.split(";")[0])), f"{id} has changed"
     assert id not in done_before, f"{id} came back"
     with lock:
         assert attempt not in attempts.setdefault(id, set()), f"an attempt at {id} wasn't counted"
@@ -66,15 +53,14 @@ def work_until_empty(session):
     while held := [id for id in [take(session) for _ in range(5)] if id is not None]:
         random.shuffle(held)
         for id in held:
-            assert ask(session, f"done {id}") == ["done"]
+            assert ask(session, f"done {id}") == "done"
             with lock:
                 done.add(id)
 
 
 def work(lifetime):
     """Returns whether the worker was killed before it ran out of tasks."""
-    session = subprocess.Popen([PROGRAM, "q", "session"], stdin=subprocess.PIPE,
-                               stdout=subprocess.PIPE)
+    session = queue.start("session")
     killer = threading.Timer(lifetime, session.kill)
     killer.start()
     try:
@@ -100,7 +86,7 @@ def keep_working(producer):
             return
 
 
-run("create", "--max-attempts", "255")
+queue.run("create", "--max-attempts", "255")
 with ThreadPoolExecutor(WORKERS + 1) as pool:
     producer = pool.submit(produce)
     for worker in [pool.submit(keep_working, producer) for _ in range(WORKERS)]:
@@ -108,7 +94,7 @@ with ThreadPoolExecutor(WORKERS + 1) as pool:
 assert not work(lifetime=600)
 
 assert producer.result() == set(attempts), "a task was never handed out"
-assert run("list") == b""
+assert queue.run("list") == ""
 
 # Only the header's block and the last one may still have data.
 with open("q", "rb") as file:

@@ -4,7 +4,8 @@ import os
 import subprocess
 import tempfile
 
-PROGRAM = os.environ["PROGRAM"]
+from helpers import PROGRAM, Queue, ask
+
 REASON = "the queue has been removed, renamed or replaced"
 
 # Both names lead to the queue. There's a second queue, with the same tasks, at other/q.
@@ -48,20 +49,14 @@ def set_up(has_spare_name):
         os.link(FILE, "spare")
 
 
-def start(*arguments):
-    return subprocess.Popen([PROGRAM, *arguments], stdin=subprocess.PIPE, stdout=subprocess.PIPE,
-                            stderr=subprocess.PIPE, text=True, bufsize=1)
-
-
 print("an idle worker ends once its name is lost, and an idle session answers error")
 for name, change, _ in filter(lambda case: case[2], CASES):
     set_up(has_spare_name=False)
-    worker = start(name, "work", "true")
-    session = start(name, "session")
+    worker = Queue(name).start("work", "true", stderr=subprocess.PIPE)
+    session = Queue(name).start("session", stderr=subprocess.PIPE)
     try:
         shell('until [ -z "$($PROGRAM data/q list)" ]; do sleep 0.01; done')
-        session.stdin.write("take\n")
-        assert session.stdout.readline() == "empty\n"
+        assert ask(session, "take") == "empty"
         shell(change)
         ended = (worker.wait(timeout=10), worker.stderr.read())
         assert ended == (1, f"shrinkq: {name}: {REASON}\n"), (name, change, ended)
@@ -85,9 +80,8 @@ for name, change, is_lost in CASES:
 print("so does a session, and it can still finish what it holds")
 for name, change, is_lost in CASES:
     set_up(has_spare_name=True)
-    with start(name, "session") as session:
-        session.stdin.write("take\n")
-        assert session.stdout.readline() + session.stdout.readline() == "task 4096 1 5\napple\n"
+    with Queue(name).start("session", stderr=subprocess.PIPE) as session:
+        assert ask(session, "take") == "task 4096 1 5" and session.stdout.readline() == "apple\n"
         shell(change)
         replies = session.communicate("take\ntake\ndone 4096\nfail 4128\ntake\n", timeout=30)[0]
     nothing = f"error {REASON}" if is_lost else "empty"

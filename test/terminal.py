@@ -5,21 +5,17 @@ import os
 import subprocess
 import termios
 
-PROGRAM = os.environ["PROGRAM"]
+from helpers import PROGRAM, Queue
+
 REPORT = "shrinkq: this worker's program tried to use the terminal, so it takes no more tasks"
 
-
-def run(*arguments):
-    return subprocess.run([PROGRAM, "q", *arguments], stdout=subprocess.PIPE, text=True,
-                          check=True).stdout
+queue = Queue()
 
 
 def work(job, stops_output=False):
     """Runs a worker on 20 tasks. Returns how it ended, and each task's status and attempts."""
-    if os.path.exists("q"):
-        os.remove("q")
-    run("create")
-    run("add", *["task"] * 20)
+    queue.create_anew()
+    queue.run("add", *["task"] * 20)
 
     controller, terminal = os.openpty()
     if stops_output:
@@ -32,7 +28,7 @@ def work(job, stops_output=False):
                            preexec_fn=lambda: fcntl.ioctl(0, termios.TIOCSCTTY, 0))
     os.close(controller)
     os.close(terminal)
-    return ended, [" ".join(line.split()[1:3]) for line in run("list").splitlines()]
+    return ended, queue.states()
 
 
 print("a program that reads the terminal, sets its modes or may not write to it ends the worker")
