@@ -2,9 +2,7 @@
 # Runs the built program, $PROGRAM, with a fault in each of the system calls that src/holes.c makes.
 set -eu
 
-expect() {
-  [ "$1" = "$2" ] || { echo "expected '$2', but got '$1'"; exit 1; }
-}
+. "$(dirname "$0")/helpers.sh"
 
 # This wraps the C library's functions. Only holes.c opens the queue by `open`, and it does so after
 # the rest of the program has opened it.

@@ -2,9 +2,7 @@
 # Runs the built program, $PROGRAM, on many tasks and on a large one.
 set -eu
 
-expect() {
-  [ "$1" = "$2" ] || { echo "expected '$2', but got '$1'"; exit 1; }
-}
+. "$(dirname "$0")/helpers.sh"
 
 field() { "$PROGRAM" "$1" status | sed -n "s/^$2 //p"; }
 

@@ -2,9 +2,7 @@
 # Runs the built program, $PROGRAM, with real children, real kills and real holes.
 set -eu
 
-expect() {
-  [ "$1" = "$2" ] || { echo "expected '$2', but got '$1'"; exit 1; }
-}
+. "$(dirname "$0")/helpers.sh"
 
 # Waits up to 30 seconds for a command to succeed.
 eventually() {
