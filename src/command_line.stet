@@ -5,9 +5,12 @@ import ./task { MaxAttempts, Position }
 import ./worker
 
 // A durable work queue in one file, which gives the space of finished tasks back to the disk.
-pub data Options { file: cli.File, command: Command }
-  where not command.has_lines_and_tasks(), "--lines is for standard input",
-    not command.is_unclear_retry(), "retry takes either an id or --all"
+pub data Options { file: cli.File, command: ValidCommand }
+
+// With these rules on Options itself, `stet needs` couldn't tell which operand is the file.
+pub type ValidCommand = Command
+  where not it.has_lines_and_tasks(), "--lines is for standard input",
+    not it.is_unclear_retry(), "retry takes either an id or --all"
 
 pub type Command =
   | create(Create)  // make an empty queue

@@ -85,8 +85,6 @@ fn main() -> u8 {
   claim if result == 0 { commands.run returned _ or cli.report called }
 
   options = cli.read<Options>("shrinkq") catch e { return cli.report(e) }
-  failures.run_and_report(
-    options.file.text(),
-    () => commands.run(options.file.path(), options.command),
-  )
+  path = options.file.path()  // In the closure, `stet needs` couldn't tell which operand this is.
+  failures.run_and_report(options.file.text(), () => commands.run(path, options.command))
 }
