@@ -1,14 +1,19 @@
 # shrinkq
 
-A durable work queue in one sparse file, for Linux. Tasks are appended, handed out in order and
-finished in any order. Each 4 KiB block that holds only finished tasks is punched out, so the file
-takes up only the space of the work that's left, while every task keeps its position. That position
-is its id.
+shrinkq is a work queue for Linux that keeps its tasks in one file, so that background work survives
+a restart or a power cut without a database. A task is any bytes that you like. Tasks are handed out
+oldest first, and can be finished in any order. The space of finished tasks goes back to the disk, so
+the file takes up only as much as the work that's left.
 
 Build it with `stet release -o out/shrinkq`, which needs a C compiler. Keep the files in out/
-together, and put that folder on your PATH.
+together, and put that folder on your PATH. A queue needs a local file system that can free parts of
+a file in blocks of 4 KiB, such as ext4.
 
-## Using it
+## Everyday use
+Create a queue, add tasks, and start a worker, which runs a program on each task in turn. The program
+gets the task as its standard input. If it exits with 0, the task is done. Otherwise that attempt has
+failed, and the task is offered again, ahead of newer ones. A task that has used all its attempts is
+*set aside*: it's kept, but isn't run again until you retry it.
 ```console
 $ shrinkq jobs.q create --max-attempts 2
 $ shrinkq jobs.q add apple poison cherry
@@ -20,6 +25,12 @@ apple
 shrinkq: task 4128 exited with 1 on attempt 1
 shrinkq: task 4128 exited with 1 on attempt 2, so it's set aside
 cherry
+$ shrinkq jobs.q list
+4128 aside 2 6
+```
+The numbers are the tasks' ids, which are their positions in the file and never change. The file keeps
+its length once a large task is done, but gives the space back. Your `disk-bytes` may differ a little.
+```console
 $ head -c 10000000 /dev/urandom | shrinkq jobs.q add
 4192
 $ shrinkq jobs.q work --until-empty wc -c
@@ -35,46 +46,29 @@ disk-bytes 12288
 
 | `shrinkq FILE …` | What it does |
 |-|-|
-| `create [--max-attempts N] [--retry-delay SECONDS]` | Makes an empty queue. N is from 1 to 255, and is 3 by default. With a delay of 1 to 86400, a failed task waits (below) |
-| `add [TASK...]`, `add --lines` | Adds each argument, or else all of standard input, or each line of it. It adds all or none, and prints the ids once they're on disk |
-| `add --delay SECONDS …`, `add --at TIME …` | The same, for later: in 0 to 315360000 seconds, or at a time in UTC from 1970 to 9999, written exactly like `2099-01-01T00:00:00Z` |
-| `work [--until-empty \| --drain] PROGRAM [ARG...]` | Runs the program on each task, which it gets as its standard input, with `SHRINKQ_ID` and `SHRINKQ_ATTEMPT` set. Exit code 0 means done. SIGTERM or Ctrl-C lets the running task end first. `--until-empty` exits once no task is waiting, and `--drain` once none is waiting or delayed |
-| `session` | Talks to a worker of your own (below) |
-| `list`, `show ID`, `status` | Print each unfinished task's id, status, attempts and size; one task; or the totals |
-| `retry ID`, `done ID` | Make a task that's delayed or set aside waiting now, or mark any task as done |
-| `retry --all` | Retries each task that's set aside, or delayed after an attempt, and prints the ids, oldest first, once that's on disk. If it's killed, some may have been retried |
-| `limit`, `limit N` | Print the limit on attempts, or set it to N, from 1 to 255 (below) |
+| `create [--max-attempts N]` | Makes an empty queue. N is from 1 to 255, and is 3 by default. |
+| `add [TASK...]`, `add --lines` | Adds each argument, or else all of standard input, or each line of it. It adds all or none, and prints the ids once they're on disk. |
+| `work [--until-empty \| --drain] PROGRAM [ARG...]` | Runs the program on each task, with `SHRINKQ_ID` and `SHRINKQ_ATTEMPT` set. It waits for more tasks, but `--until-empty` exits once none is waiting, and `--drain` once none is waiting or delayed. |
+| `session` | Hands tasks to a worker of your own. |
+| `list`, `status` | Print each unfinished task's id, status, attempts and size, or the totals. |
+| `show ID`, `done ID` | Print a task, or mark it as done. |
+| `retry ID` | Makes a task that's delayed or set aside waiting now, in its old place. |
+| `retry --all` | Retries each task that's set aside, or delayed after an attempt, and prints the ids, oldest first, once that's on disk. If it's killed, some may have been retried. |
+| `limit`, `limit N` | Print the limit on attempts, or change it. |
 
-It exits with 1 after a failure, and 2 for a wrong command line. Any number of producers and workers
-can use a queue at once. A worker that's killed after doing a task but before marking it gets it
-again, so make tasks safe to repeat. Its program is killed too, but may run for a moment after the
-task has gone to another worker.
+A command exits with 1 after a failure, and with 2 for a wrong command line. Any number of producers
+and workers can use a queue at once.
 
-If a worker's program can't be found or isn't executable when the worker starts, the worker names it
-and exits with 1, even on an empty queue, and changes no task. It only looks that once. If the program
-can't be started for a task all the same, the worker exits with 1, and that attempt stays counted. So
-an executable script with a missing or wrong `#!` line ends its worker, and costs one attempt each time.
+**Make tasks safe to repeat.** If a worker is killed after doing a task but before marking it, the task
+is handed out again. Its program is killed too, but may run for a moment after that.
 
-If a program tries to use the terminal, as to ask for a password, its worker says so, takes no more
-tasks and exits with 1. That attempt stays counted.
+SIGTERM or Ctrl-C stops a worker once its running task has ended.
 
-If an attempt fails, and the worker's standard output or error is a pipe or socket whose reader has
-gone, as after `| head`, the worker says so if it can, takes no more tasks and exits with 1. That
-attempt stays counted. A program that exits with 0 still finishes its task, and its worker goes on.
-
-If a worker finds no task waiting, and FILE is gone or now names another file, it says so and exits
-with 1, even with `--until-empty` or `--drain`. An idle one notices within two seconds. A session then
-answers `take` with `error` in place of `empty`. If the queue was only renamed, both can still finish
-what they hold. **Stop a queue's workers and sessions before you overwrite it in place,** as with `cp`.
-They don't notice that, and may skip its tasks.
-
-A worker that holds several tasks at once starts `session` and writes lines to it. `take` is answered
-by `task ID ATTEMPT SIZE`, the task's bytes and a newline, or by `empty`. `done ID` is answered by
-`done` once that's on disk, and `fail ID` by the task's new status. A refusal is `error` and a reason.
-Tasks that a session still holds when it ends count as failed, so each has used an attempt.
-**A session holds at most 1,000 tasks at once.** A `take` beyond that is refused, and uses no attempt.
-Each session that holds that many slows other workers' `take`, and can add about a second to `list`,
-`status`, `limit N` or `retry --all` for every 100,000 tasks that have had an attempt.
+### Sessions
+A worker of your own, which can hold several tasks at once, starts `session` and writes lines to it.
+- `take` is answered by `task ID ATTEMPT SIZE`, the task's bytes and a newline, or by `empty`.
+- `done ID` is answered by `done`, once that's on disk.
+- `fail ID` is answered by the task's new status.
 ```console
 $ shrinkq jobs.q retry 4128
 $ printf 'take\ndone 4128\ntake\n' | shrinkq jobs.q session
@@ -83,10 +77,13 @@ poison
 done
 empty
 ```
+A request that's refused is answered by `error` and a reason. Tasks that a session still holds when it
+ends count as failed. A session holds at most 1,000 tasks, and a `take` beyond that is refused.
 
-## Tasks that wait
-Until its time, a task is `delayed`. It holds up no other, and `list` adds its time, rounded up to a
-second. Then it's `waiting`, in its place by id, and an idle worker takes it within two seconds.
+### Tasks that wait
+`add --delay SECONDS` adds tasks for later, up to 315360000 seconds from now. `add --at TIME` takes a
+time in UTC from 1970 to 9999, written exactly as it is below. Until then a task is `delayed`, and holds
+up no other. Then it's `waiting`, in its place by id, and an idle worker takes it within two seconds.
 ```console
 $ shrinkq later.q create --retry-delay 60
 $ shrinkq later.q add --at 2099-01-01T00:00:00Z party
@@ -94,89 +91,78 @@ $ shrinkq later.q add --at 2099-01-01T00:00:00Z party
 $ shrinkq later.q list
 4096 delayed 0 5 2099-01-01T00:00:00Z
 ```
-In a queue with `--retry-delay`, a task waits that long after its first failed attempt, and twice as
-long after each further one, up to a day. The wait counts from the failure, or from the handout if
-the worker was killed or its session ended. A last attempt sets the task aside at once. In other
-queues a failed task is offered again at once.
+A failed task is normally offered again at once. With `create --retry-delay SECONDS`, from 1 to 86400,
+it waits that long after its first failed attempt, and twice as long after each further one, up to a
+day. The wait counts from the failure, or from the handout if the worker was killed or its session
+ended. A last attempt sets the task aside at once. All times follow the system's clock.
 
-A delayed task that's retried keeps its count. One that was set aside has its count cleared, so its
-waits start over.
+A delayed task that's retried keeps its count of attempts. One that was set aside starts over.
 
-**Times follow the system's clock.** Each is stored as a date and time, even if it came from a delay.
-- If the clock is set forward, tasks become due that much sooner, and running workers notice.
-- If it's set back, they wait that much longer, and one that had become due may be delayed again. A
-  task that was added with no delay, or retried, has no time to wait for until its next attempt.
-- A wait that began while the clock was ahead lasts until the clock gets there again. `retry` ends it.
-
-Earlier builds refuse a queue that has a retry delay, and take a task that was added for later for
-damage. So replace them all before you use these options.
-
-## Changing the limit
-`limit N` prints nothing, and exits with 0 once the new limit is on disk. If it's killed, the queue
-has the old limit or the new one. Running workers and sessions follow it with no restart.
-
-It applies to later tasks, and to those that are waiting, delayed or running, which keep their counts.
-- If it's lowered, a waiting or delayed task that has had N attempts or more is set aside at once. A
-  running one goes on, and is only set aside if it fails.
-- **Raising it brings back no task that's set aside,** even one that a lower limit set aside. Such a
-  task keeps its count until `retry` gives it a new set of attempts.
+### Changing the limit
 ```console
 $ shrinkq later.q limit 10
 $ shrinkq later.q limit
 10
 ```
-Earlier builds don't follow a change in full, and take a task that stayed aside under a higher limit
-for damage. So replace them all before you change a limit.
+The new limit, from 1 to 255, applies to later tasks and to those that are waiting, delayed or running,
+which keep their counts. Running workers and sessions follow it with no restart.
+- Lowering it to N sets aside each waiting or delayed task that has had N attempts or more. A running
+  task goes on, and is only set aside if it fails.
+- **Raising it brings back no task that's set aside,** even one that a lower limit set aside. Use `retry`.
 
-## If the file is damaged
-Only a whole 4 KiB block of zeros counts as given back, whether or not it takes up disk space. Any
-other zeroed sector between the header's block and the confirmed end is damage, even in a last block
-that isn't full and is all zeros. So is a sector with a cell that fails its checksum.
+## When something goes wrong
+### A worker stops
+In these cases a worker says why if it can, takes no more tasks and exits with 1.
+- **Its program is missing or isn't executable** when the worker starts. No task is changed.
+- **Its program can't be started for a task.** That attempt stays counted. So an executable script with
+  a missing or wrong `#!` line ends its worker, and costs one attempt each time.
+- **Its program tries to use the terminal,** as to ask for a password. That attempt stays counted.
+- **An attempt fails while the worker's output has no reader,** as after `| head`. That goes for a pipe
+  or a socket on standard output or error. The attempt stays counted.
+- **No task is waiting, and FILE is gone or names another file.** An idle worker notices that within two
+  seconds. A session answers `take` with `error` instead.
 
-- `list` and `status` print what they can, name the sector, and exit with 1. To find it, they read all
-  of the file that isn't a hole. `retry --all` does too, and retries what it can.
-- `show`, `retry` and `done` refuse an id there as damaged, and so does a session.
-- A worker or session that goes past the sector logs it before it hands out any later task, and goes
-  on. It only searches for damage in what it hasn't passed before, but also logs any that it meets
-  when it looks at a task again.
-- Adding still works.
-- Its block is kept, and so is each block with bytes of a task that started in that sector.
+**Stop a queue's workers and sessions before you overwrite it in place,** as with `cp`. They don't
+notice that, and may skip its tasks.
 
-**A damaged time** is never guessed at. Its task is set aside, whatever its count, and is kept whole.
-`list`, `status`, `retry --all` and workers name its sector, but every task there can still be used.
-`retry ID` or `done ID` mends it. So does `retry --all`, unless the task has had no attempt, since it
-may have been meant for much later.
+### The file is damaged
+The file is read in *sectors* of 512 bytes. If one is zeroed or fails its checksum, the tasks that
+started in it may be lost, and the rest of the queue goes on working.
+- `list`, `status` and `retry --all` do what they can, name the sector, and exit with 1.
+- `show`, `retry`, `done` and sessions refuse an id there as damaged.
+- A worker or session logs the sector before it hands out any later task, and goes on.
+- The space of the tasks that started there is kept.
 
-This has limits. If a power cut tears a punch inside a block, the zeros are reported as damage though
-nothing was lost, and that space is kept. A whole block that's lost to zeros goes unnoticed, so the
-tasks that started in it count as done. So does a task whose mark has all eight bits flipped, or a
-certain six if it stayed aside under a higher limit. A changed count of attempts goes unnoticed too, as
-do two flipped bits that add or remove the mark for staying aside.
+A task whose own bytes or time are damaged is set aside. `retry ID` or `done ID` mends a damaged time.
+
+Not all damage is noticed. Above all, a whole 4 KiB block of zeros looks like space that was given
+back, so the tasks that started in it count as done. NOTES.md has the rarer cases.
+
+### Earlier builds
+Queues from earlier builds still work. But replace every earlier build before you use `--retry-delay`,
+`--delay`, `--at` or `limit N`. They refuse a queue that has a retry delay, and don't follow a change
+of the limit in full. They also take a task for damage if it was added for later, or stayed aside under
+a higher limit.
 
 ## How it works
-- The first block has a header, which says where the confirmed tasks end (src/header.stet).
-- Every 512-byte sector starts with a checksummed cell that says whose bytes it has, so it can be read
-  whatever has been punched out around it (src/sector.stet, src/cell.stet).
-- Counting an attempt or finishing a task changes one byte of its cell, which is synced before the
-  reply. Holes are punched only after that sync (src/reclaim.stet).
-- A task that's for later, or in a queue with a retry delay, has 16 more bytes for its time. They're in
-  the same sector as its count, so an attempt and the wait after it reach the disk together.
-- A worker remembers the delayed tasks that it has passed, and reads them again when they're due
-  (src/cursor.stet).
-- The header's block has notes of the last 224 tasks that were retried, so a running worker reads just
-  those again (src/notes.stet). If it has missed a note, or the limit was raised, it makes a new pass
-  over the tasks, which skips their payloads.
-- A worker holds a task by a lock on its bytes, which the kernel drops if the worker dies. A task with
-  no attempts left and no lock is set aside.
-- Before the limit is raised, each such task gets a mark in its cell that keeps it aside. Once those
-  are synced, one write of the header changes the limit.
-- `fallocate` and `SEEK_DATA` are called from src/holes.c, which runs inside the program.
-- A program's input is a file in memory (src/input.c), so it's whole even if the worker is killed.
-- src/output.c asks the kernel whether a worker's outputs still have readers.
+- The file is made of *blocks* of 4 KiB. A block that holds only finished tasks is *punched* out, which
+  leaves a *hole* that reads as zeros and takes up no space (src/reclaim.stet).
+- The first block has the header, which holds the limit and the *confirmed end*. Anything past that end
+  is from an add that didn't finish (src/header.stet).
+- A task is stored as a *cell* and then its bytes, which are its *payload*. The cell is 16 bytes that
+  hold the task's size, checksum, count of attempts and a mark for being done or staying aside. If the
+  task may have to wait, its time follows the cell (src/cell.stet).
+- Every sector starts with a cell that says whose bytes it has, so it can be read whatever has been
+  punched out around it (src/sector.stet).
+- Commands take turns at the file, under a lock (src/store.stet). A worker holds a task by another lock,
+  which the kernel drops if the worker dies.
+- A worker remembers the tasks that it has to come back to (src/cursor.stet). *Notes* in the first block
+  tell it which others have been retried (src/notes.stet).
 
-It needs a local file system that punches holes of 4 KiB, such as ext4, and a disk that writes a
-sector whole or not at all. The file's length only grows, by a little over what's added, so a queue
-can take about 16 TiB in its lifetime on ext4. Adding or running a task takes memory of twice its size.
+The commands start in src/commands.stet, and the queue's operations are in src/queue/.
+
+The disk has to write a sector whole or not at all. The file's length only grows, so a queue can take
+about 16 TiB in its lifetime on ext4. Adding or running a task takes memory of twice its size.
 
 ## What's proved
 The proofs are about what one process does, given what it reads from the file. They assume that the
@@ -187,7 +173,7 @@ which the next section lists.
 - **Changing the file.** A queue is only changed while its lock is held, and is never cut short of its
   confirmed tasks. A write to one of those only replaces its cell and time. The task keeps its id,
   size and checksum, and stays done if it was done. The retry delay never changes, and only `limit N`
-  changes the limit on attempts. A note of a retry overwrites neither the header nor a task.
+  changes the limit on attempts. A note overwrites neither the header nor a task.
 - **Adding.** New tasks go after the old ones, in order, with room for each payload. They only join the
   queue once what was written is on disk, and no id is printed until that step is on disk too. That
   the right bytes are written, and the right ids printed, is only tested.
@@ -251,14 +237,13 @@ These are only tested too:
 - What a worker reads after a retry, and how long any command takes.
 - When `--drain` exits, stopping at a signal, and recovery after a kill or a power cut.
 
-The tests compare two workers with a plain list while the clock and the limit move both ways, and cut
-the power or fail the disk at each change on a simulated disk. The scripts in test/ run the built
-program on real files. They kill workers at random, crash their programs, put a fault in each system
-call of src/holes.c, close their pipes and sockets, give them a terminal, move their queue, skip a
-terabyte of holes, work behind 100,000 delayed tasks, and run and kill `limit` on as many.
-slow/retries.py, which is run by hand, times retries behind 4 GB of delayed tasks. src/sample.q is a
-queue from an earlier build, which has to stay readable.
+The checksums of the header and of each cell, time and payload are checked at run time. So is that the
+C code has opened the same file as the rest of the program.
 
-## What's checked at run time
-The checksums of the header, of each cell, time and payload, and that src/holes.c has opened the
-same file as the rest of the program.
+## Running the checks
+Run `stet prove --thorough`, and then `stet test --thorough --scripts`.
+- src/scenes/ runs whole commands on a simulated machine, including on a queue from an earlier build.
+- src/model.tests compares two workers with a plain list, while the clock and the limit move both ways.
+- src/faults/ cuts the power or fails the disk at each change, and damages the file.
+- The scripts in test/ run the built program on real files, with real kills, pipes, terminals and holes.
+- slow/retries.py times retries behind 4 GB of delayed tasks. It's only run by hand.
