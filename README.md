@@ -57,12 +57,24 @@ disk-bytes 12288
 | `limit`, `limit N` | Print the limit on attempts, or change it. |
 
 A command exits with 1 after a failure, and with 2 for a wrong command line. Any number of producers
-and workers can use a queue at once.
+and workers can use a queue at once. They take turns, so one may log "waiting for the lock". That needs
+no action while the process that has the lock is healthy.
 
 **Make tasks safe to repeat.** If a worker is killed after doing a task but before marking it, the task
 is handed out again. Its program is killed too, but may run for a moment after that.
 
-SIGTERM or Ctrl-C stops a worker once its running task has ended.
+### Adding from a script
+- Write `add -- "$x"` if a task may start with a dash.
+- `add` with no tasks and empty input adds one empty task.
+- `add --lines` takes a last line with no newline, even from a producer that died.
+
+### Running programs
+- SIGTERM or Ctrl-C stops a worker once its running task has ended. A second Ctrl-C kills the running
+  task, and that attempt stays counted.
+- A program gets no file descriptors above 2, and no `STET_` variables.
+- Each program runs under a helper process of the worker's. What it started can outlive `kill -9` of
+  that helper.
+- An output that always fails, such as a full disk, can get every task set aside.
 
 ### Sessions
 A worker of your own, which can hold several tasks at once, starts `session` and writes lines to it.
@@ -134,6 +146,8 @@ started in it may be lost, and the rest of the queue goes on working.
 - The space of the tasks that started there is kept.
 
 A task whose own bytes or time are damaged is set aside. `retry ID` or `done ID` mends a damaged time.
+
+A read error stops a command, and isn't treated as damage.
 
 Not all damage is noticed. Above all, a whole 4 KiB block of zeros looks like space that was given
 back, so the tasks that started in it count as done. NOTES.md has the rarer cases.
