@@ -179,6 +179,10 @@ The disk has to write a sector whole or not at all. The file's length only grows
 about 16 TiB in its lifetime on ext4. Adding or running a task takes memory of twice its size.
 
 ## What's proved
+In short, it's proved that each attempt is counted on disk before its task is handed out, that no write
+makes a done task unfinished again, and that a block is only punched if every task found there is
+done. Finding the tasks, their order, and recovery after a kill or a power cut are only tested.
+
 The proofs are about what one process does, given what it reads from the file. They assume that the
 kernel's locks and syncs work, and that nothing else writes the file, not even a task's program.
 Below, "on disk" means written and synced. Every rule also relies on parts that are only tested,
