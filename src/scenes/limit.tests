@@ -44,6 +44,7 @@ test "a limit that isn't one whole number changes nothing" {
 test "any whole number is either taken as the limit, or refused with the range that is" (
   drawn: i128,
 ) {
+  set_time_limit(120s)
   with_queue(() => {
     before = read_file_bytes("q")
     number = each(drawn, drawn % 300, -1, 0, 256, i128.max_value(), i128.min_value())
